@@ -1,0 +1,85 @@
+// These tests run the real main on a simulated network and clock.
+import tasks
+import server/scenarios { checkpoint, send_sigterm, write_bytes }
+
+fn with_server(scenario: fn()) {
+  scenarios.run(main, settings: ["--listen", "127.0.0.1:8090"], scenario)
+}
+
+// Sends a line on the named connection, which stays open, and returns the reply.
+fn ask(connection: Str, line: Str) -> Text {
+  write_bytes(connection, "{line}\n", 1s).bytes().utf8_lossy()
+}
+
+// Sends commands that all have to be accepted.
+fn run(connection: Str, lines: [Str]) {
+  for line in lines { expect ask(connection, line) == "OK\n" }
+}
+
+test "one student drives, and another sees it" with scenarios {
+  with_server(() => {
+    expect ask("bob", "LIVE").contains("speed=0km/h rpm=0 load=0% coolant=20.0C airflow=0.0g/s")
+    run("ann", ["START", "drive 80", "WAIT 600"])
+    expect ask("bob", "LIVE")
+      .contains("speed=80km/h rpm=2160 load=45% coolant=88.0C airflow=19.4g/s")
+  })
+}
+
+test "the controls refuse what a car can't do" with scenarios {
+  with_server(() => {
+    for line in ["STOP", "DRIVE 50", "REV 2500"] {
+      expect ask("ann", line) == "ERR not_running: the engine isn't running\n"
+    }
+
+    run("ann", ["START", "DRIVE 50", "WAIT 5", "DRIVE 0", "WAIT 4"])
+    expect ask("ann", "START") == "ERR running: the engine is already running\n"
+    for line in ["STOP", "REV 2500"] {
+      expect ask("ann", line) == "ERR moving: the car is moving\n"
+    }
+
+    run("ann", ["WAIT 1", "REV 2500"])
+    expect ask("ann", "LIVE").contains("rpm=2500 ")
+    run("ann", ["STOP"])
+  })
+}
+
+test "when several students start the engine at once, one of them does" with scenarios {
+  with_server(() => {
+    replies = simulate(only: [], () => tasks.map_index(3, i => ask("student-{i}", "START")))
+    expect replies.count(reply => reply == "OK\n") == 1
+    expect replies.count(reply => reply.starts_with("ERR running")) == 2
+  })
+}
+
+test "a blank line or a wrong argument keeps the connection" with scenarios {
+  with_server(() => {
+    expect ask("ann", " \r") == ""
+    expect ask("ann", "DRIVE fast") == "ERR usage: the arguments are wrong; send HELP\n"
+    expect ask("ann", "HELP\r").contains("\nDRIVE 0..180      speed up or brake")
+  })
+}
+
+test "nothing runs after QUIT, an unknown command or an overlong line" with scenarios {
+  with_server(() => {
+    for (line, answer) in [
+      ("QUIT", "OK"),
+      ("FLY", "ERR unknown"),
+      ("x".repeat(1_025), "ERR too_long"),
+    ] {
+      reply = write_bytes(answer, "{line}\nSTART\n", 1s)
+      expect reply.bytes().starts_with(answer) and reply.is_closed()
+    }
+
+    expect ask("bob", "LIVE").contains("rpm=0 ")
+  })
+}
+
+test "a shutdown doesn't wait for an idle client" with scenarios {
+  with_server(() => {
+    run("ann", ["START"])
+    since = checkpoint()
+    send_sigterm()
+    expect since.exit_codes() == [0]
+    expect checkpoint().at - since.at < 1000
+  })
+}

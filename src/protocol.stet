@@ -1,0 +1,56 @@
+// Parses a line from a client. README.md describes the protocol.
+import ./car { WaitSeconds }
+import ./refusal { Refusal }
+import ./signals { Rpm, Speed }
+
+table Verb | arguments: Str | purpose: Str {
+  start    | ""             | "start the engine, which begins a trip"
+  stop     | ""             | "switch the engine off, which ends the trip"
+  drive    | "0..180"       | "speed up or brake to this many km/h, and hold it"
+  rev      | "0..6000"      | "hold this many rpm while parked, or idle with 0"
+  wait     | "1..600"       | "skip ahead this many seconds"
+  live     | ""             | "show the live values"
+  help     | ""             | "show this list"
+  quit     | ""             | "disconnect"
+}
+
+pub type Request = action(Action) | query(Query) | help | quit
+
+// What a student can do to the car.
+pub type Action = start | stop | drive(Speed) | rev(Rpm) | wait(WaitSeconds)
+
+pub type Query = live
+
+pub fn parse(line: [u8]) -> Request fails Refusal {
+  words = (line.utf8() else fail Refusal.unknown).words().list()
+  first = words.first() else fail Refusal.unknown
+  verb = Verb.from_name(first.lower_ascii()) else fail Refusal.unknown
+  parse_arguments(verb, words[1..]) else fail Refusal.usage
+}
+
+fn parse_arguments(verb: Verb, arguments: [Str]) -> Request? {
+  match (verb, arguments) {
+    (:start, []) => :action(:start)
+    (:stop, []) => :action(:stop)
+    (:drive, [speed]) => :action(:drive(try Speed.of(try speed.parse_digits(10))))
+    (:rev, [rpm]) => :action(:rev(try Rpm.of(try rpm.parse_digits(10))))
+    (:wait, [seconds]) => :action(:wait(try WaitSeconds.of(try seconds.parse_digits(10))))
+    (:live, []) => :query(:live)
+    (:help, []) => :help
+    (:quit, []) => :quit
+    else => none
+  }
+}
+
+pub fn help() -> List<Text> {
+  Verb.all.map(verb => "{verb.name.upper_ascii()} {verb.arguments}".pad_end(18) + verb.purpose)
+}
+
+expect parse("Drive  180\t") == :action(:drive(180))
+expect parse("DRIVE 181") fails :usage
+expect parse("DRIVE -1") fails :usage
+expect parse("DRIVE 99999999999999999999") fails :usage
+expect parse("WAIT 0") fails :usage
+expect parse("START now") fails :usage
+expect parse("FLY") fails :unknown
+expect parse([0xff]) fails :unknown

@@ -1,0 +1,28 @@
+// What passes along the wires between the engine and its computer. The simulation uses whole
+// numbers throughout, so the same commands always give the same readings.
+
+pub const ticks_per_second = 10
+
+pub const top_speed = 180
+pub const redline = 6_000
+
+pub type Speed = Int where 0 <= it <= top_speed  // In km/h.
+pub type Rpm = Int where 0 <= it <= redline
+pub type Percent = Int where 0 <= it <= 100
+pub type Temperature = Int where 0 <= it <= 12_000  // In hundredths of a degree Celsius.
+pub type Airflow = Int where 0 <= it <= 12_000      // In hundredths of a gram per second.
+
+pub const degree = 100
+
+// A car that has been told to drive off is already speeding up, even if its speed is still 0.
+pub type Motion = parked | speeding_up | steady | slowing
+
+pub data Sensors {
+  is_running: Bool,
+  motion: Motion,
+  speed: Speed,
+  rpm: Rpm,
+  load: Percent,
+  coolant: Temperature,
+  airflow: Airflow,
+}

@@ -1,0 +1,48 @@
+// Tries the built server, for what a simulation can't show: real sockets, and a class of students
+// who all ask for the most work that they can.
+import exec
+import net
+import settings
+import unix
+
+const students = 100
+
+// Reads up to the line that ends a reply.
+fn read_reply(client: net.Conn) -> Text {
+  var reply = ""
+  while not reply.ends_with("OK\n") {
+    reply.add((client.next() else panic("the server hung up")).utf8_lossy())
+    if reply.contains("ERR") { panic("a command was refused") }
+  }
+
+  reply
+}
+
+fn ask(client: net.Conn, line: Str) -> Text {
+  client.add("{line}\n".bytes)
+  read_reply(client)
+}
+
+fn main() {
+  program = Env.get("PROGRAM") else panic("PROGRAM isn't set")
+  port = settings.port("PORT") else panic("PORT isn't set")
+  command = exec.any_program(program, ["--listen", "127.0.0.1:{port}"])
+  :started(server) = exec.start(command, exec.Start { output: :pipe, error: :inherit })
+    else panic("the server didn't start")
+  if Exec.stream(server, :output)?.next() is none { panic("the server didn't start") }
+
+  driver = net.connect("127.0.0.1", port)
+  for line in ["START", "DRIVE 80"] { _ = ask(driver, line) }
+
+  var clients = List<net.Conn>()
+  for _ in 0..students { clients.push(net.connect("127.0.0.1", port)) }
+  for client in clients { client.add("WAIT 600\n".bytes) }
+  for client in clients { _ = read_reply(client) }
+  if not ask(driver, "LIVE").contains("speed=80km/h") { panic("the car isn't cruising") }
+
+  // On Windows, :term is a kill.
+  stopped = exec.stop(server, :term, 10s)
+  if stopped is not :exited(0) and Process.system() is not :windows {
+    panic("the server didn't stop cleanly")
+  }
+}
