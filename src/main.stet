@@ -5,11 +5,23 @@ import shared_state
 import tasks
 import server/listener
 import ./car { Car, Workshop }
+import ./signals { ticks_per_second }
 import ./talk
 
 // Simulates a car and its engine computer.
 data Options is cli.Cli {
   listen: net.Address,  // where students and the instructor connect
+  stepped: Bool,        // let time pass only when a client sends WAIT
+}
+
+// Ticks are due at fixed times, so that one which runs late doesn't slow the car down.
+fn follow_real_time() {
+  var due = Clock.monotonic()
+  loop {
+    due = due + 1s / ticks_per_second
+    if tasks.sleep(max(due - Clock.monotonic(), 0s)) is not :woke { return }
+    shared_state.change(Workshop, (car, _) => car.tick())
+  }
 }
 
 // The exit code is 2 for a bad option, and 1 for any other failure.
@@ -24,6 +36,7 @@ fn main() {
       port => Console.line("listening on {address.line_with_port(port)}"),
       connection => talk.handle_connection(edit connection),
       talk.send_goodbye,
+      background: () => if not options.stepped { follow_real_time() },
     )
     if not has_listened { tasks.quit(1) }
   }

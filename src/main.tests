@@ -1,10 +1,15 @@
 // These tests run the real main on a simulated network and clock.
 import tasks
-import server/scenarios { checkpoint, send_sigterm, write_bytes }
+import server/scenarios { checkpoint, send_sigterm, wait, write_bytes }
 
-fn with_server(scenario: fn()) {
-  scenarios.run(main, settings: ["--listen", "127.0.0.1:8090"], scenario)
+fn with_flags(flags: [Str], scenario: fn()) {
+  var settings: List<Str> = ["--listen", "127.0.0.1:8090"]
+  settings.extend(flags)
+  scenarios.run(main, settings: settings, scenario)
 }
+
+// Time is stepped, so that the readings are exact.
+fn with_server(scenario: fn()) { with_flags(["--stepped"], scenario) }
 
 // Sends a line on the named connection, which stays open, and returns the reply.
 fn ask(connection: Str, line: Str) -> Text {
@@ -22,6 +27,15 @@ test "one student drives, and another sees it" with scenarios {
     run("ann", ["START", "drive 80", "WAIT 600"])
     expect ask("bob", "LIVE")
       .contains("speed=80km/h rpm=2160 load=45% coolant=88.0C airflow=19.4g/s")
+  })
+}
+
+test "the car follows real time, unless time is stepped" with scenarios {
+  (flags, speed) = each((List<Str>(), 51), (["--stepped"], 0))
+  with_flags(flags, () => {
+    run("ann", ["START", "DRIVE 100"])
+    wait(5s)  // Reading the last reply took another tenth of a second.
+    expect ask("ann", "LIVE").contains("speed={speed}km/h")
   })
 }
 
@@ -75,7 +89,7 @@ test "nothing runs after QUIT, an unknown command or an overlong line" with scen
 }
 
 test "a shutdown doesn't wait for an idle client" with scenarios {
-  with_server(() => {
+  with_flags([], () => {
     run("ann", ["START"])
     since = checkpoint()
     send_sigterm()
