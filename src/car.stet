@@ -1,20 +1,27 @@
 // The one car that every client shares.
 import shared_state { SharedState }
+import ./computer { Computer }
 import ./engine { Engine }
+import ./reading { Reading }
 import ./signals { Rpm, Speed, ticks_per_second }
 
 pub shared port Workshop = SharedState<Car>
 
-pub type Car { pub readonly engine: Engine }
+pub type Car { pub readonly engine: Engine, pub readonly computer: Computer }
 
-pub fn Car.new() -> Car { Car { engine: Engine() } }
+pub fn Car.new() -> Car { Car { engine: Engine(), computer: Computer() } }
+
+pub fn Car.reading(self) -> Reading { @computer.reading(@engine.sensors()) }
 
 pub fn Car.start(edit self) { @engine.start() }
 pub fn Car.stop(edit self) { @engine.stop() }
 pub fn Car.drive(edit self, speed: Speed) { @engine.drive(speed) }
 pub fn Car.rev(edit self, rpm: Rpm) { @engine.rev(rpm) }
 
-pub fn Car.tick(edit self) { @engine.tick() }
+pub fn Car.tick(edit self) {
+  @engine.tick(@computer.outputs(@engine.sensors()))
+  @computer.tick(@engine.sensors())
+}
 
 // A wait holds up the other clients while it's worked out, so it has a limit.
 pub type WaitSeconds = Int where 1 <= it <= 600

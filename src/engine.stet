@@ -1,7 +1,9 @@
 // The machinery: a two-liter engine with four cylinders, in a car whose driver holds whatever speed
 // is asked for.
 import ./refusal { Refusal }
-import ./signals { Airflow, degree, Motion, Percent, Rpm, Sensors, Speed, Temperature }
+import ./signals {
+  Airflow, degree, Millivolts, Motion, Outputs, Percent, Rpm, Sensors, Speed, Temperature,
+}
 
 const outside_temperature = 20 * degree
 const thermostat_temperature = 88 * degree
@@ -9,12 +11,19 @@ const thermostat_temperature = 88 * degree
 const warm_idle_rpm = 800
 const fast_idle_ends = 60 * degree
 
+// The oxygen sensor, in millivolts.
+const oxygen_lean = 100
+const oxygen_at_rest = 450
+const oxygen_rich = 800
+const oxygen_step = 250
+
 pub type Engine {
   pub readonly is_running: Bool = false,
   pub readonly speed: Speed = 0,
   pub readonly target_speed: Speed = 0,
   held_rpm: Rpm = 0,
   coolant: Temperature = outside_temperature,
+  oxygen: Millivolts = oxygen_at_rest,
 }
   // The car never moves without its engine.
   claim if @speed > 0 or @target_speed > 0 { @is_running }
@@ -50,13 +59,20 @@ pub fn Engine.rev(edit self, rpm: Rpm) {
 
 // ## Time
 
-pub fn Engine.tick(edit self) {
+pub fn Engine.tick(edit self, outputs: Outputs) {
+  @oxygen = step_toward(@oxygen, @exhaust(outputs), oxygen_step)
   @speed = step_toward(@speed, @target_speed, 1)
   @coolant = if @is_running {
     step_toward(@coolant, thermostat_temperature, 2 + @load() / 10)
   } else {
     step_toward(@coolant, outside_temperature, 1)
   }
+}
+
+// What the oxygen sensor would read, if it had time to settle.
+fn Engine.exhaust(self, outputs: Outputs) -> Millivolts {
+  if not @is_running { return oxygen_at_rest }
+  if outputs.extra_fuel > 0 { oxygen_rich } else { oxygen_lean }
 }
 
 fn step_toward(value: Size, target: Size, step: Size) -> Size {
@@ -76,6 +92,7 @@ pub fn Engine.sensors(self) -> Sensors {
     load: @load(),
     coolant: @coolant,
     airflow: @airflow(),
+    oxygen: @oxygen,
   }
 }
 

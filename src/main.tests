@@ -23,7 +23,9 @@ fn run(connection: Str, lines: [Str]) {
 
 test "one student drives, and another sees it" with scenarios {
   with_server(() => {
-    expect ask("bob", "LIVE").contains("speed=0km/h rpm=0 load=0% coolant=20.0C airflow=0.0g/s")
+    expect ask("bob", "LIVE")
+      == "time=0.0s speed=0km/h rpm=0 load=0% coolant=20.0C airflow=0.0g/s oxygen=450mV"
+        + " loop=open short_trim=+0.0% long_trim=+0.0%\nOK\n"
     run("ann", ["START", "drive 80", "WAIT 600"])
     expect ask("bob", "LIVE")
       .contains("speed=80km/h rpm=2160 load=45% coolant=88.0C airflow=19.4g/s")

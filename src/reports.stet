@@ -1,22 +1,33 @@
 // Words the answers to queries.
 import ./car { Car }
+import ./fuel { Trim }
 import ./protocol { Query }
-import ./signals { Sensors }
+import ./reading { Reading }
 
 pub fn answer(car: Car, query: Query) -> List<Text> {
   match query {
-    :live => [values(car.engine.sensors())]
+    :live => [values(car.reading())]
   }
 }
 
-fn values(sensors: Sensors) -> Text {
+fn values(reading: Reading) -> Text {
+  sensors = reading.sensors
   [
+    "time={tenths(reading.ticks)}s",
     "speed={sensors.speed}km/h",
     "rpm={sensors.rpm}",
     "load={sensors.load}%",
     "coolant={tenths(sensors.coolant / 10)}C",
     "airflow={tenths(sensors.airflow / 10)}g/s",
+    "oxygen={sensors.oxygen}mV",
+    "loop={if reading.is_closed_loop { "closed" } else { "open" }}",
+    "short_trim={signed_tenths(reading.short_trim)}%",
+    "long_trim={signed_tenths(reading.long_trim)}%",
   ].join(" ")
 }
 
 fn tenths(count: Size) -> Text { "{count / 10}.{count % 10}" }
+
+fn signed_tenths(trim: Trim) -> Text { "{if trim < 0 { "-" } else { "+" }}{tenths(trim.abs())}" }
+
+expect signed_tenths(-5) == "-0.5" and signed_tenths(250) == "+25.0"

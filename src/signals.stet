@@ -11,6 +11,7 @@ pub type Rpm = Int where 0 <= it <= redline
 pub type Percent = Int where 0 <= it <= 100
 pub type Temperature = Int where 0 <= it <= 12_000  // In hundredths of a degree Celsius.
 pub type Airflow = Int where 0 <= it <= 12_000      // In hundredths of a gram per second.
+pub type Millivolts = Int where 0 <= it <= 1_000
 
 pub const degree = 100
 
@@ -25,4 +26,9 @@ pub data Sensors {
   load: Percent,
   coolant: Temperature,
   airflow: Airflow,
+  oxygen: Millivolts,  // High when the exhaust is rich, and low when it's lean.
+}
+
+pub data Outputs {
+  extra_fuel: Int,  // Beyond what the measured air calls for, in tenths of a percent.
 }

@@ -1,0 +1,27 @@
+// The engine computer. It knows the engine only through its sensors.
+import ./fuel { FuelControl }
+import ./reading { Reading }
+import ./signals { Outputs, Sensors }
+
+pub type Computer { ticks: Size = 0, fuel: FuelControl = FuelControl() }
+
+pub fn Computer.new() -> Computer { Computer {} }
+
+pub fn Computer.outputs(self, sensors: Sensors) -> Outputs {
+  Outputs { extra_fuel: @fuel.extra_fuel(sensors) }
+}
+
+pub fn Computer.reading(self, sensors: Sensors) -> Reading {
+  Reading {
+    ticks: @ticks,
+    sensors,
+    is_closed_loop: fuel.is_closed_loop(sensors),
+    short_trim: @fuel.short_trim,
+    long_trim: @fuel.long_trim(sensors),
+  }
+}
+
+pub fn Computer.tick(edit self, sensors: Sensors) {
+  @ticks += 1
+  @fuel.correct(sensors)
+}

@@ -1,0 +1,11 @@
+import ./fuel { Trim }
+import ./signals { Sensors }
+
+// The live values at one moment.
+pub data Reading {
+  ticks: Size,  // Since the server started.
+  sensors: Sensors,
+  is_closed_loop: Bool,
+  short_trim: Trim,
+  long_trim: Trim,
+}
