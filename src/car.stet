@@ -1,7 +1,7 @@
 // The one car that every client shares.
 import shared_state { SharedState }
 import ./computer { Computer }
-import ./engine { Engine }
+import ./engine { Engine, Fault }
 import ./reading { Reading }
 import ./signals { Rpm, Speed, ticks_per_second }
 
@@ -12,6 +12,9 @@ pub type Car { pub readonly engine: Engine, pub readonly computer: Computer }
 pub fn Car.new() -> Car { Car { engine: Engine(), computer: Computer() } }
 
 pub fn Car.reading(self) -> Reading { @computer.reading(@engine.sensors()) }
+
+pub fn Car.plant(edit self, fault: Fault) { @engine.plant(fault) }
+pub fn Car.repair(edit self, fault: Fault) { @engine.repair(fault) }
 
 pub fn Car.start(edit self) { @engine.start() }
 pub fn Car.stop(edit self) { @engine.stop() }

@@ -18,9 +18,11 @@ fn Car.record(edit self) -> List<Reading> {
   readings
 }
 
-// In whole percent.
-fn average_trim(readings: [Reading]) -> Int {
-  readings.sum(reading => reading.short_trim + reading.long_trim) / readings.size / 10
+// Trims are in tenths of a percent. They move in steps of five, so the swing can be centered up to
+// half a step from what the engine needs.
+fn expect_average_trim(readings: [Reading], needed: Int) {
+  average = readings.sum(reading => reading.short_trim + reading.long_trim) / readings.size
+  expect needed - 3 <= average <= needed + 3
 }
 
 // How many times the oxygen sensor went from lean to rich.
@@ -38,7 +40,7 @@ test "a healthy engine needs no correction, and its sensor switches at least onc
   car.drive(each(0, 30, 80, 180))
   car.wait(30)
   readings = car.record()
-  expect average_trim(readings) == 0
+  expect_average_trim(readings, 0)
   expect switches(readings) >= 20
 }
 
@@ -50,4 +52,46 @@ test "a cold engine idles fast and rich, until the loop closes" {
   expect cold.sensors.rpm > 1_000 and cold.sensors.oxygen == 800 and not cold.is_closed_loop
   car.wait(40)
   expect car.reading().is_closed_loop
+}
+
+// ## Symptoms
+
+test "an air leak needs much more fuel at idle, and little more at higher speeds" {
+  (rpm, speed, trim) = each((0, 0, 333), (2_500, 0, 87), (0, 80, 29))
+  var car = warm_car()
+  car.plant(:air_leak)
+  car.drive(speed)
+  if speed == 0 { car.rev(rpm) }
+  car.wait(60)
+  expect_average_trim(car.record(), trim)
+}
+
+test "a lazy sensor switches slowly, so the trim overshoots both ways" {
+  var car = warm_car()
+  car.plant(:lazy_sensor)
+  car.wait(60)
+  readings = car.record()
+  expect 1 <= switches(readings) <= 5
+  expect readings.any(reading => reading.short_trim > 50)
+  expect readings.any(reading => reading.short_trim < -50)
+}
+
+test "a misfire makes the idle rough, and fools the sensor into asking for fuel" {
+  var car = warm_car()
+  car.plant(:misfire_3)
+  car.wait(60)
+  readings = car.record()
+  expect Set.of(readings.map(reading => reading.sensors.rpm)) == Set.of([700, 800])
+  expect_average_trim(readings, 110)
+}
+
+test "the trims settle again after a repair" {
+  fault = each(Fault.all)
+  var car = warm_car()
+  car.plant(fault)
+  car.wait(60)
+  car.repair(fault)
+  car.wait(60)
+  expect_average_trim(car.record(), 0)
+  expect car.reading().long_trim.abs() <= 20
 }

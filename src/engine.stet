@@ -2,7 +2,8 @@
 // is asked for.
 import ./refusal { Refusal }
 import ./signals {
-  Airflow, degree, Millivolts, Motion, Outputs, Percent, Rpm, Sensors, Speed, Temperature,
+  Airflow, cylinders, degree, Millivolts, Motion, Outputs, Percent, Rpm, Sensors, Speed,
+  Temperature,
 }
 
 const outside_temperature = 20 * degree
@@ -15,12 +16,25 @@ const fast_idle_ends = 60 * degree
 const oxygen_lean = 100
 const oxygen_at_rest = 450
 const oxygen_rich = 800
-const oxygen_step = 250
+const healthy_oxygen_step = 250
+const lazy_oxygen_step = 20
+
+const rpm_lost_per_miss = 100
+
+// A misfiring cylinder pumps unburned oxygen into the exhaust, which reads as this much too little
+// fuel, in tenths of a percent.
+const leanness_per_misfire = 110
+
+pub type Fault = air_leak | lazy_sensor | misfire_1 | misfire_2 | misfire_3 | misfire_4
+
+const misfires: [Fault; cylinders] = [:misfire_1, :misfire_2, :misfire_3, :misfire_4]
 
 pub type Engine {
   pub readonly is_running: Bool = false,
   pub readonly speed: Speed = 0,
   pub readonly target_speed: Speed = 0,
+  pub readonly faults: Set<Fault> = Set(),
+  ticks: Size = 0,
   held_rpm: Rpm = 0,
   coolant: Temperature = outside_temperature,
   oxygen: Millivolts = oxygen_at_rest,
@@ -28,7 +42,15 @@ pub type Engine {
   // The car never moves without its engine.
   claim if @speed > 0 or @target_speed > 0 { @is_running }
 
+  // Nothing else brings a fault or repairs one.
+  claim every method except [plant, repair] { identical(@faults, old @faults) }
+
 pub fn Engine.new() -> Engine { Engine {} }
+
+// ## The instructor's tools
+
+pub fn Engine.plant(edit self, fault: Fault) { @faults.add(fault) }
+pub fn Engine.repair(edit self, fault: Fault) { @faults.swap_remove(fault) }
 
 // ## The driver's controls
 
@@ -60,6 +82,8 @@ pub fn Engine.rev(edit self, rpm: Rpm) {
 // ## Time
 
 pub fn Engine.tick(edit self, outputs: Outputs) {
+  @ticks += 1
+  oxygen_step = if @faults.has(:lazy_sensor) { lazy_oxygen_step } else { healthy_oxygen_step }
   @oxygen = step_toward(@oxygen, @exhaust(outputs), oxygen_step)
   @speed = step_toward(@speed, @target_speed, 1)
   @coolant = if @is_running {
@@ -72,8 +96,12 @@ pub fn Engine.tick(edit self, outputs: Outputs) {
 // What the oxygen sensor would read, if it had time to settle.
 fn Engine.exhaust(self, outputs: Outputs) -> Millivolts {
   if not @is_running { return oxygen_at_rest }
-  if outputs.extra_fuel > 0 { oxygen_rich } else { oxygen_lean }
+  fuel = @measured_airflow() * (1_000 + outputs.extra_fuel)
+  needed = @airflow() * (1_000 + leanness_per_misfire * @misfiring_cylinders())
+  if fuel > needed { oxygen_rich } else { oxygen_lean }
 }
+
+fn Engine.misfiring_cylinders(self) -> Size { misfires.count(fault => @faults.has(fault)) }
 
 fn step_toward(value: Size, target: Size, step: Size) -> Size {
   claim min(value, target) <= result <= max(value, target)
@@ -84,15 +112,20 @@ fn step_toward(value: Size, target: Size, step: Size) -> Size {
 // ## What the sensors measure
 
 pub fn Engine.sensors(self) -> Sensors {
+  missed = @missed_beats()
+
+  // On the road, the car's weight smooths out a missed beat.
+  stumble = if @speed == 0 { rpm_lost_per_miss * missed.count(is_missed => is_missed) } else { 0 }
   Sensors {
     is_running: @is_running,
     motion: @motion(),
     speed: @speed,
-    rpm: @rpm(),
+    rpm: @rpm() - stumble,
     load: @load(),
     coolant: @coolant,
-    airflow: @airflow(),
+    airflow: @measured_airflow(),
     oxygen: @oxygen,
+    missed,
   }
 }
 
@@ -102,6 +135,16 @@ pub fn Engine.motion(self) -> Motion {
   if @speed < @target_speed { return :speeding_up }
   if @speed > @target_speed { return :slowing }
   if @speed == 0 { :parked } else { :steady }
+}
+
+// A faulty cylinder misses three beats in seven, out of step with the others.
+fn Engine.missed_beats(self) -> [Bool; cylinders] {
+  var missed = [false; cylinders]
+  for index, fault in misfires {
+    missed[index] = @is_running and @faults.has(fault) and (@ticks + 2 * index) % 7 < 3
+  }
+
+  missed
 }
 
 // The five gears.
@@ -131,3 +174,10 @@ fn Engine.load(self) -> Percent {
 
 // At full load, two liters of air at 1.2 g each, every two turns, is 0.02 g/s for each rpm.
 fn Engine.airflow(self) -> Airflow { 2 * @rpm() * @load() / 100 }
+
+// A leak lets air in behind the airflow sensor. The vacuum that draws it in is strongest with the
+// throttle closed, just when the engine breathes least, so it matters most at idle.
+fn Engine.measured_airflow(self) -> Airflow {
+  leak = if @is_running and @faults.has(:air_leak) { 100 - @load() } else { 0 }
+  @airflow() - leak
+}

@@ -3,6 +3,7 @@
 
 pub const ticks_per_second = 10
 
+pub const cylinders = 4
 pub const top_speed = 180
 pub const redline = 6_000
 
@@ -26,7 +27,8 @@ pub data Sensors {
   load: Percent,
   coolant: Temperature,
   airflow: Airflow,
-  oxygen: Millivolts,  // High when the exhaust is rich, and low when it's lean.
+  oxygen: Millivolts,         // High when the exhaust is rich, and low when it's lean.
+  missed: [Bool; cylinders],  // Which cylinders the crankshaft sensor just felt miss a beat.
 }
 
 pub data Outputs {
