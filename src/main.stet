@@ -3,12 +3,13 @@ import cli
 import net
 import shared_state
 import tasks
+import server/config
 import server/listener
 import ./car { Car, Workshop }
 import ./signals { ticks_per_second }
 import ./talk
 
-// Simulates a car and its engine computer.
+// Simulates a car and its engine computer. Set INSTRUCTORS to NAME:TOKEN, with commas for several.
 data Options is cli.Cli {
   listen: net.Address,  // where students and the instructor connect
   stepped: Bool,        // let time pass only when a client sends WAIT
@@ -24,9 +25,10 @@ fn follow_real_time() {
   }
 }
 
-// The exit code is 2 for a bad option, and 1 for any other failure.
+// The exit code is 2 for a bad option or setting, and 1 for any other failure.
 fn main() {
   options = cli.read<Options>("engine-computer")
+  tokens = config.tokens_from_env("INSTRUCTORS")
   address = options.listen
   with Workshop = shared_state.new(Car()) {
     has_listened = listener.serve(
@@ -34,7 +36,7 @@ fn main() {
       address.port,
       talk.options,
       port => Console.line("listening on {address.line_with_port(port)}"),
-      connection => talk.handle_connection(edit connection),
+      connection => talk.handle_connection(edit connection, tokens),
       talk.send_goodbye,
       background: () => if not options.stepped { follow_real_time() },
     )

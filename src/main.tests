@@ -2,8 +2,10 @@
 import tasks
 import server/scenarios { checkpoint, send_sigterm, wait, write_bytes }
 
+const token = "an-Instructors-token"
+
 fn with_flags(flags: [Str], scenario: fn()) {
-  var settings: List<Str> = ["--listen", "127.0.0.1:8090"]
+  var settings: List<Str> = ["INSTRUCTORS=pat:an-Instructors-token", "--listen", "127.0.0.1:8090"]
   settings.extend(flags)
   scenarios.run(main, settings: settings, scenario)
 }
@@ -97,5 +99,29 @@ test "a shutdown doesn't wait for an idle client" with scenarios {
     send_sigterm()
     expect since.exit_codes() == [0]
     expect checkpoint().at - since.at < 1000
+  })
+}
+
+// ## The instructor
+
+test "only the instructor can plant, repair or list faults" with scenarios {
+  with_server(() => {
+    run("pat", ["INSTRUCTOR {token}", "PLANT misfire_2", "PLANT air_leak", "PLANT air_leak"])
+    for line in ["PLANT lazy_sensor", "REPAIR air_leak", "FAULTS"] {
+      expect ask("ann", line) == "ERR forbidden: only the instructor may do that\n"
+    }
+
+    expect ask("pat", "FAULTS") == "air_leak\nmisfire_2\nOK\n"
+    run("pat", ["REPAIR air_leak", "REPAIR lazy_sensor"])
+    expect ask("pat", "FAULTS") == "misfire_2\nOK\n"
+  })
+}
+
+test "a wrong token closes the connection" with scenarios {
+  with_server(() => {
+    reply = write_bytes("ann", "INSTRUCTOR {token.lower_ascii()}\nPLANT air_leak\n", 1s)
+    expect reply.bytes() == "ERR wrong_token: that isn't an instructor's token\n"
+    expect reply.is_closed()
+    run("pat", ["INSTRUCTOR {token}", "FAULTS"])
   })
 }

@@ -1,25 +1,33 @@
 // Parses a line from a client. README.md describes the protocol.
 import ./car { WaitSeconds }
+import ./engine { Fault }
 import ./refusal { Refusal }
 import ./signals { Rpm, Speed }
 
-table Verb | arguments: Str | purpose: Str {
-  start    | ""             | "start the engine, which begins a trip"
-  stop     | ""             | "switch the engine off, which ends the trip"
-  drive    | "0..180"       | "speed up or brake to this many km/h, and hold it"
-  rev      | "0..6000"      | "hold this many rpm while parked, or idle with 0"
-  wait     | "1..600"       | "skip ahead this many seconds"
-  live     | ""             | "show the live values"
-  help     | ""             | "show this list"
-  quit     | ""             | "disconnect"
+table Verb   | arguments: Str | purpose: Str {
+  start      | ""             | "start the engine, which begins a trip"
+  stop       | ""             | "switch the engine off, which ends the trip"
+  drive      | "0..180"       | "speed up or brake to this many km/h, and hold it"
+  rev        | "0..6000"      | "hold this many rpm while parked, or idle with 0"
+  wait       | "1..600"       | "skip ahead this many seconds"
+  live       | ""             | "show the live values"
+  instructor | "TOKEN"        | "sign in as the instructor"
+  plant      | "FAULT"        | "instructor: give the car a fault"
+  repair     | "FAULT"        | "instructor: repair a fault"
+  faults     | ""             | "instructor: list the planted faults"
+  help       | ""             | "show this list"
+  quit       | ""             | "disconnect"
 }
 
-pub type Request = action(Action) | query(Query) | help | quit
+pub type Request = action(Action) | query(Query) | sign_in(token: Text) | order(Order) | help | quit
 
 // What a student can do to the car.
 pub type Action = start | stop | drive(Speed) | rev(Rpm) | wait(WaitSeconds)
 
 pub type Query = live
+
+// What only the instructor can ask for.
+pub type Order = plant(Fault) | repair(Fault) | list_faults
 
 pub fn parse(line: [u8]) -> Request fails Refusal {
   words = (line.utf8() else fail Refusal.unknown).words().list()
@@ -36,6 +44,10 @@ fn parse_arguments(verb: Verb, arguments: [Str]) -> Request? {
     (:rev, [rpm]) => :action(:rev(try Rpm.of(try rpm.parse_digits(10))))
     (:wait, [seconds]) => :action(:wait(try WaitSeconds.of(try seconds.parse_digits(10))))
     (:live, []) => :query(:live)
+    (:instructor, [token]) => :sign_in(token)
+    (:plant, [fault]) => :order(:plant(try Fault.from_name(fault.lower_ascii())))
+    (:repair, [fault]) => :order(:repair(try Fault.from_name(fault.lower_ascii())))
+    (:faults, []) => :order(:list_faults)
     (:help, []) => :help
     (:quit, []) => :quit
     else => none
@@ -43,7 +55,9 @@ fn parse_arguments(verb: Verb, arguments: [Str]) -> Request? {
 }
 
 pub fn help() -> List<Text> {
-  Verb.all.map(verb => "{verb.name.upper_ascii()} {verb.arguments}".pad_end(18) + verb.purpose)
+  commands =
+    Verb.all.map(verb => "{verb.name.upper_ascii()} {verb.arguments}".pad_end(18) + verb.purpose)
+  commands + ["FAULT is one of: {Fault.all.map(fault => fault.name).join(" ")}"]
 }
 
 expect parse("Drive  180\t") == :action(:drive(180))
@@ -52,5 +66,7 @@ expect parse("DRIVE -1") fails :usage
 expect parse("DRIVE 99999999999999999999") fails :usage
 expect parse("WAIT 0") fails :usage
 expect parse("START now") fails :usage
+expect parse("plant Misfire_4") == :order(:plant(:misfire_4))
+expect parse("PLANT misfire_5") fails :usage
 expect parse("FLY") fails :unknown
 expect parse([0xff]) fails :unknown

@@ -1,10 +1,16 @@
 // Why a request was refused. The client gets "ERR", the case's name and the explanation.
-pub table Refusal | explanation: Str {
-  unknown         | "that isn't a command; reconnect and send HELP"
-  too_long        | "that line is too long"
-  full            | "the server has no room for another client"
-  usage           | "the arguments are wrong; send HELP"
-  running         | "the engine is already running"
-  not_running     | "the engine isn't running"
-  moving          | "the car is moving"
+//
+// An unknown command disconnects, since the client may be speaking another protocol, whose later
+// lines mustn't run as commands.
+pub table Refusal | disconnects: Bool | explanation: Str {
+  unknown         | true              | "that isn't a command; reconnect and send HELP"
+  too_long        | true              | "that line is too long"
+  full            | true              | "the server has no room for another client"
+  wrong_token     | true              | "that isn't an instructor's token"
+  try_later       | true              | "there have been too many wrong tokens"
+  usage           | false             | "the arguments are wrong; send HELP"
+  forbidden       | false             | "only the instructor may do that"
+  running         | false             | "the engine is already running"
+  not_running     | false             | "the engine isn't running"
+  moving          | false             | "the car is moving"
 }

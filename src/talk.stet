@@ -2,8 +2,10 @@
 import net
 import shared_state
 import tasks
+import server/config
 import server/listener
 import ./car { Car, Workshop }
+import ./instructor { Instructor }
 import ./protocol { Action }
 import ./refusal { Refusal }
 import ./reports
@@ -19,25 +21,39 @@ pub const options: listener.Options = listener.Options {
 
 type Reply { text: Text, is_last: Bool = false }
 
-pub fn handle_connection(edit connection: listener.Connection) {
+pub fn handle_connection(edit connection: listener.Connection, tokens: config.Tokens) {
+  var signed_in: Instructor? = none
   loop {
     connection.mark_idle()  // A shutdown doesn't wait for a connection that is between requests.
     line = connection.read_line(max_line_size)
     if line.trim().is_empty() { continue }
 
-    reply = respond(line) catch refusal { refuse(refusal) }
+    reply = respond(line, connection.socket, tokens, edit signed_in) catch refusal {
+      refuse(refusal)
+    }
+
     connection.send(reply.text)
     if reply.is_last { return }
   }
 }
 
-fn respond(line: [u8]) -> Reply {
+fn respond(
+  line: [u8],
+  socket: net.Conn,
+  tokens: config.Tokens,
+  edit signed_in: Instructor?,
+) -> Reply {
   match protocol.parse(line) {
     :action(action) => {
       shared_state.change(Workshop, (car, _) => act(edit car, action))
       accept([])
     }
     :query(query) => accept(shared_state.read(Workshop, car => reports.answer(car, query)))
+    :sign_in(token) => {
+      signed_in = instructor.sign_in(socket, token, tokens)
+      accept([])
+    }
+    :order(order) => accept((signed_in else fail Refusal.forbidden).carry_out(order))
     :help => accept(protocol.help())
     :quit => Reply { ..accept([]), is_last: true }
   }
@@ -60,11 +76,7 @@ fn accept(lines: [Text]) -> Reply {
 }
 
 fn refuse(refusal: Refusal) -> Reply {
-  Reply {
-    text: "ERR {refusal.name}: {refusal.explanation}\n",
-    // The client may be speaking another protocol, so its later lines mustn't run as commands.
-    is_last: refusal is :unknown,
-  }
+  Reply { text: "ERR {refusal.name}: {refusal.explanation}\n", is_last: refusal.disconnects }
 }
 
 pub fn send_goodbye(socket: net.Conn, reason: listener.EndReason) {

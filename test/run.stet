@@ -27,8 +27,9 @@ fn main() {
   program = Env.get("PROGRAM") else panic("PROGRAM isn't set")
   port = settings.port("PORT") else panic("PORT isn't set")
   command = exec.any_program(program, ["--listen", "127.0.0.1:{port}"])
-  :started(server) = exec.start(command, exec.Start { output: :pipe, error: :inherit })
-    else panic("the server didn't start")
+  instructors = exec.EnvVar { name: "INSTRUCTORS", value: "pat:an-instructors-token" }
+  start = exec.Start { output: :pipe, error: :inherit, settings: [instructors] }
+  :started(server) = exec.start(command, start) else panic("the server didn't start")
   if Exec.stream(server, :output)?.next() is none { panic("the server didn't start") }
 
   driver = net.connect("127.0.0.1", port)
