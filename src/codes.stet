@@ -1,0 +1,116 @@
+// How one self-test's verdicts mature into a fault code, and how that code heals.
+import ./reading { Reading }
+
+pub type TripCount = Int where it >= 1
+
+// How many qualifying trips in a row it takes.
+pub data Policy { confirm_trips: TripCount, heal_trips: TripCount }
+
+pub type Verdict = passed | failed
+
+// A pending code is only a suspicion. A healed one stays as history until the codes are cleared.
+pub type Status = pending | confirmed | healed
+
+pub data Code {
+  first_seen: Reading,
+  status: Status = :pending,
+  trips: Size = 0,  // Toward being confirmed if it's pending, or healed if it's confirmed.
+  was_ever_confirmed: Bool = false,
+}
+
+// What the computer remembers of one self-test, since the codes were last cleared.
+pub type Record {
+  pub readonly policy: Policy,
+  pub readonly code: Code? = none,
+  pub readonly this_trip: Verdict? = none,
+  // The verdict of each qualifying trip that has ended.
+  pub readonly history: ProofOnly<List<Verdict>> = proof_only([]),
+}
+  claim if @this_trip == :failed { @code is some(code) and code.status is not :healed }
+
+  // The count in a code is always the true length of the current run of trips.
+  claim match @code {
+    none => streak(@history, :failed) == 0
+    some(code) => match code.status {
+      :pending => code.trips == streak(@history, :failed) and code.trips < @policy.confirm_trips
+      :confirmed => code.trips == streak(@history, :passed) and code.trips < @policy.heal_trips
+      :healed => streak(@history, :failed) == 0
+    }
+  }
+
+// How many of the latest trips in a row had this verdict.
+pub spec fn streak(history: [Verdict], verdict: Verdict) -> Int {
+  claim result >= 0
+
+  if history.last() != verdict { return 0 }
+  1 + streak(history[..history.size - 1], verdict)
+}
+
+pub fn Record.new(policy: Policy) -> Record { Record { policy } }
+
+pub fn Record.is_confirmed(self) -> Bool { @code?.status == :confirmed }
+
+// Whether there's a fault, or the suspicion of one.
+pub fn Record.is_open(self) -> Bool { @code is some(code) and code.status is not :healed }
+
+// A test runs again and again, and one failure makes the whole trip a failure.
+pub fn Record.note(edit self, verdict: Verdict, now: Reading) {
+  // A verdict alone never confirms or heals anything.
+  claim @is_confirmed() == old @is_confirmed() and @history == old @history
+  claim @this_trip == if old @this_trip == :failed { :failed } else { verdict }
+
+  // The snapshot is taken at the first failure, and later ones leave it alone.
+  claim @code?.first_seen
+    == if old @code is none and verdict is :failed { now } else { old @code?.first_seen }
+
+  if verdict is :failed and not @is_open() {
+    @code = match @code {
+      some(healed) => Code { ..healed, status: :pending, trips: 0 }
+      none => Code { first_seen: now }
+    }
+  }
+
+  if @this_trip != :failed { @this_trip = verdict }
+}
+
+// A trip qualifies if the test reached a verdict on it, and that verdict can be trusted.
+pub fn Record.end_trip(edit self, is_trusted: Bool) {
+  claim follows_trip_rule(old self, self, is_trusted)
+
+  verdict = @this_trip.take() else return
+  if not is_trusted { return }
+  @history = proof_only(@history + [verdict])
+  if @code is some(code) { @code = after_trip(code, verdict, @policy) }
+}
+
+// A fault is confirmed exactly when enough qualifying trips in a row have failed, and healed
+// exactly when enough have passed. Any other trip changes nothing.
+pub spec fn follows_trip_rule(before: Record, after: Record, is_trusted: Bool) -> Bool {
+  if after.this_trip is not none or after.policy != before.policy { return false }
+  if after.code is some(code) and before.code?.first_seen != code.first_seen { return false }
+  if not is_trusted or before.this_trip is none {
+    return after.history == before.history and after.code == before.code
+  }
+
+  (before.this_trip is some(verdict) and after.history == before.history + [verdict])
+    and if before.is_confirmed() {
+      has_healed = streak(after.history, :passed) >= after.policy.heal_trips
+      after.code?.status == if has_healed { :healed } else { :confirmed }
+    } else {
+      after.is_confirmed() == (streak(after.history, :failed) >= after.policy.confirm_trips)
+    }
+}
+
+fn after_trip(code: Code, verdict: Verdict, policy: Policy) -> Code? {
+  trips = code.trips + 1
+  match (code.status, verdict) {
+    (:pending, :failed) if trips < policy.confirm_trips => Code { ..code, trips }
+    (:pending, :failed) => Code { ..code, status: :confirmed, trips: 0, was_ever_confirmed: true }
+    (:pending, :passed) if code.was_ever_confirmed => Code { ..code, status: :healed, trips: 0 }
+    (:pending, :passed) => none
+    (:confirmed, :passed) if trips < policy.heal_trips => Code { ..code, trips }
+    (:confirmed, :passed) => Code { ..code, status: :healed, trips: 0 }
+    (:confirmed, :failed) => Code { ..code, trips: 0 }
+    (:healed, _) => code
+  }
+}
