@@ -17,7 +17,12 @@ pub fn Car.plant(edit self, fault: Fault) { @engine.plant(fault) }
 pub fn Car.repair(edit self, fault: Fault) { @engine.repair(fault) }
 
 pub fn Car.start(edit self) { @engine.start() }
-pub fn Car.stop(edit self) { @engine.stop() }
+
+pub fn Car.stop(edit self) {
+  @engine.stop()
+  @computer.end_trip()
+}
+
 pub fn Car.drive(edit self, speed: Speed) { @engine.drive(speed) }
 pub fn Car.rev(edit self, rpm: Rpm) { @engine.rev(rpm) }
 

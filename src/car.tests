@@ -1,4 +1,6 @@
 // Drives the whole car, without a server around it.
+import ./codes { Verdict }
+import ./self_tests { SelfTest }
 
 fn warm_car() -> Car {
   var car = Car()
@@ -94,4 +96,95 @@ test "the trims settle again after a repair" {
   car.wait(60)
   expect_average_trim(car.record(), 0)
   expect car.reading().long_trim.abs() <= 20
+}
+
+// ## Self-tests
+
+fn Car.verdict(self, test: SelfTest) -> Verdict? {
+  @computer.diagnostics.monitor(test).latest?.verdict
+}
+
+test "only the misfire tests run on a cold engine" {
+  var car = Car()
+  car.wait(60)
+  expect SelfTest.all.all(test => car.verdict(test) is none)
+  car.start()
+  car.drive(each(0, 60))
+  car.wait(60)
+  for test in SelfTest.all {
+    expect (car.verdict(test) == :passed) == (test.method is :misfire(_))
+  }
+}
+
+test "the sensor test needs a steady 50 to 100 km/h, and the fuel test needs a parked car" {
+  (speed, tests_sensor) = each((1, false), (49, false), (50, true), (100, true), (101, false))
+  var car = Car()
+  car.start()
+  car.drive(speed)
+  car.wait(600)
+  expect (car.verdict(:oxygen_sensor) == :passed) == tests_sensor
+  expect car.verdict(:fuel_system) is none
+}
+
+test "the fuel test needs less than 1000 rpm" {
+  (rpm, tests_fuel) = each((0, true), (999, true), (1_000, false))
+  var car = Car()
+  car.start()
+  car.rev(rpm)
+  car.wait(600)
+  expect (car.verdict(:fuel_system) == :passed) == tests_fuel
+}
+
+test "a run that's interrupted starts again" {
+  var car = warm_car()
+  for speed in [60, 65, 60] {
+    car.drive(speed)
+    car.wait(20)  // Part of this goes on changing speed.
+  }
+
+  expect car.verdict(:oxygen_sensor) is none
+  car.wait(1)
+  expect car.verdict(:oxygen_sensor) == :passed
+}
+
+test "a run doesn't carry over into the next trip, or go on while the car slows" {
+  var car = Car()
+  for _ in 0..2 {
+    car.start()
+    car.wait(4)
+    car.stop()
+  }
+
+  car.start()
+  car.drive(40)
+  car.wait(4)
+  car.drive(0)
+  car.wait(4)
+  expect car.verdict(:misfire_1) is none
+}
+
+table test_for(fault: Fault) -> SelfTest {
+  :air_leak    => :fuel_system
+  :lazy_sensor => :oxygen_sensor
+  :misfire_1   => :misfire_1
+  :misfire_2   => :misfire_2
+  :misfire_3   => :misfire_3
+  :misfire_4   => :misfire_4
+}
+
+// Meets every test's conditions, and ends parked with the engine running.
+fn Car.drive_cycle(edit self) {
+  @drive(80)
+  @wait(150)
+  @drive(0)
+  @wait(40)
+}
+
+test "each fault fails its own test" {
+  fault = each(Fault.all)
+  var car = Car()
+  car.plant(fault)
+  car.start()
+  car.drive_cycle()
+  expect SelfTest.all.filter(test => car.verdict(test) == :failed) == [test_for(fault)]
 }

@@ -1,9 +1,14 @@
 // The engine computer. It knows the engine only through its sensors.
+import ./diagnostics { Diagnostics }
 import ./fuel { FuelControl }
 import ./reading { Reading }
 import ./signals { Outputs, Sensors }
 
-pub type Computer { ticks: Size = 0, fuel: FuelControl = FuelControl() }
+pub type Computer {
+  ticks: Size = 0,
+  fuel: FuelControl = FuelControl(),
+  pub readonly diagnostics: Diagnostics = Diagnostics(),
+}
 
 pub fn Computer.new() -> Computer { Computer {} }
 
@@ -24,4 +29,7 @@ pub fn Computer.reading(self, sensors: Sensors) -> Reading {
 pub fn Computer.tick(edit self, sensors: Sensors) {
   @ticks += 1
   @fuel.correct(sensors)
+  @diagnostics.observe(@reading(sensors))
 }
+
+pub fn Computer.end_trip(edit self) { @diagnostics.end_trip() }

@@ -38,6 +38,7 @@ pub type Engine {
   held_rpm: Rpm = 0,
   coolant: Temperature = outside_temperature,
   oxygen: Millivolts = oxygen_at_rest,
+  last_oxygen: Millivolts = oxygen_at_rest,
 }
   // The car never moves without its engine.
   claim if @speed > 0 or @target_speed > 0 { @is_running }
@@ -84,6 +85,7 @@ pub fn Engine.rev(edit self, rpm: Rpm) {
 pub fn Engine.tick(edit self, outputs: Outputs) {
   @ticks += 1
   oxygen_step = if @faults.has(:lazy_sensor) { lazy_oxygen_step } else { healthy_oxygen_step }
+  @last_oxygen = @oxygen
   @oxygen = step_toward(@oxygen, @exhaust(outputs), oxygen_step)
   @speed = step_toward(@speed, @target_speed, 1)
   @coolant = if @is_running {
@@ -125,6 +127,7 @@ pub fn Engine.sensors(self) -> Sensors {
     coolant: @coolant,
     airflow: @measured_airflow(),
     oxygen: @oxygen,
+    oxygen_change: (@oxygen - @last_oxygen).abs(),
     missed,
   }
 }

@@ -10,6 +10,7 @@ fn warm(airflow: Airflow, oxygen: Millivolts) -> Sensors {
     coolant: 88 * degree,
     airflow,
     oxygen,
+    oxygen_change: 0,
     missed: [false; 4],
   }
 }

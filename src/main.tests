@@ -125,3 +125,20 @@ test "a wrong token closes the connection" with scenarios {
     run("pat", ["INSTRUCTOR {token}", "FAULTS"])
   })
 }
+
+// ## Diagnosis
+
+test "TESTS shows each result, and what a waiting test needs" with scenarios {
+  with_server(() => {
+    expect ask("ann", "TESTS").starts_with("misfire_1 result=not_run now=waiting needs=\"5 s with")
+    run("pat", ["INSTRUCTOR {token}", "PLANT air_leak"])
+    run("ann", ["START", "WAIT 182"])
+    expect ask("ann", "TESTS").lines()[3..] == [
+      "misfire_4 result=passed score=0% max=10% now=running progress=2/5s",
+      "oxygen_sensor result=not_run now=waiting"
+        + " needs=\"20 s at a steady 50 to 100 km/h, with coolant at 70 C or more\"",
+      "fuel_system result=failed score=33% max=20% now=running progress=17/20s",
+      "OK",
+    ]
+  })
+}

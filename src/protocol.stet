@@ -11,6 +11,7 @@ table Verb   | arguments: Str | purpose: Str {
   rev        | "0..6000"      | "hold this many rpm while parked, or idle with 0"
   wait       | "1..600"       | "skip ahead this many seconds"
   live       | ""             | "show the live values"
+  tests      | ""             | "show each self-test's last result, and what it's doing now"
   instructor | "TOKEN"        | "sign in as the instructor"
   plant      | "FAULT"        | "instructor: give the car a fault"
   repair     | "FAULT"        | "instructor: repair a fault"
@@ -24,7 +25,7 @@ pub type Request = action(Action) | query(Query) | sign_in(token: Text) | order(
 // What a student can do to the car.
 pub type Action = start | stop | drive(Speed) | rev(Rpm) | wait(WaitSeconds)
 
-pub type Query = live
+pub type Query = live | tests
 
 // What only the instructor can ask for.
 pub type Order = plant(Fault) | repair(Fault) | list_faults
@@ -44,6 +45,7 @@ fn parse_arguments(verb: Verb, arguments: [Str]) -> Request? {
     (:rev, [rpm]) => :action(:rev(try Rpm.of(try rpm.parse_digits(10))))
     (:wait, [seconds]) => :action(:wait(try WaitSeconds.of(try seconds.parse_digits(10))))
     (:live, []) => :query(:live)
+    (:tests, []) => :query(:tests)
     (:instructor, [token]) => :sign_in(token)
     (:plant, [fault]) => :order(:plant(try Fault.from_name(fault.lower_ascii())))
     (:repair, [fault]) => :order(:repair(try Fault.from_name(fault.lower_ascii())))

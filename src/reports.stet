@@ -3,11 +3,37 @@ import ./car { Car }
 import ./fuel { Trim }
 import ./protocol { Query }
 import ./reading { Reading }
+import ./self_tests { Monitor, SelfTest }
+import ./signals { ticks_per_second }
 
 pub fn answer(car: Car, query: Query) -> List<Text> {
   match query {
     :live => [values(car.reading())]
+    :tests => SelfTest.all.map(test => test_line(car, test))
   }
+}
+
+fn test_line(car: Car, test: SelfTest) -> Text {
+  diagnostics = car.computer.diagnostics
+  monitor = diagnostics.monitor(test)
+  procedure = test.procedure()
+  activity = match diagnostics.activity(test, car.reading()) {
+    :running => "running progress={monitor.ticks / ticks_per_second}/{procedure.seconds}s"
+    :waiting => "waiting needs=\"{procedure.seconds} s {procedure.conditions}\""
+  }
+
+  "{test.name} result={last_result(test, monitor)} now={activity}"
+}
+
+fn last_result(test: SelfTest, monitor: Monitor) -> Text {
+  outcome = monitor.latest else return "not_run"
+  procedure = test.procedure()
+  limit = match procedure.limit {
+    :at_most(most) => "max={most}"
+    :at_least(least) => "min={least}"
+  }
+
+  "{outcome.verdict.name} score={outcome.score}{procedure.unit} {limit}{procedure.unit}"
 }
 
 fn values(reading: Reading) -> Text {

@@ -7,6 +7,7 @@ pub const cylinders = 4
 pub const top_speed = 180
 pub const redline = 6_000
 
+pub type CylinderIndex = Int where 0 <= it < cylinders
 pub type Speed = Int where 0 <= it <= top_speed  // In km/h.
 pub type Rpm = Int where 0 <= it <= redline
 pub type Percent = Int where 0 <= it <= 100
@@ -28,6 +29,7 @@ pub data Sensors {
   coolant: Temperature,
   airflow: Airflow,
   oxygen: Millivolts,         // High when the exhaust is rich, and low when it's lean.
+  oxygen_change: Millivolts,  // How far that moved in the last tick.
   missed: [Bool; cylinders],  // Which cylinders the crankshaft sensor just felt miss a beat.
 }
 

@@ -1,0 +1,31 @@
+// Runs each self-test whenever it may.
+import ./reading { Reading }
+import ./self_tests { Monitor, SelfTest }
+
+const test_count = SelfTest.all.size
+
+// Each test's entry is at its position in SelfTest.
+pub type Diagnostics { monitors: [Monitor; test_count] }
+
+pub fn Diagnostics.new() -> Diagnostics { Diagnostics { monitors: [Monitor(); test_count] } }
+
+pub fn Diagnostics.monitor(self, test: SelfTest) -> Monitor { @monitors[Int(test)] }
+
+pub type Activity = running | waiting
+
+pub fn Diagnostics.activity(self, test: SelfTest, now: Reading) -> Activity {
+  if test.conditions_allow(now) { :running } else { :waiting }
+}
+
+pub fn Diagnostics.observe(edit self, now: Reading) {
+  for test in SelfTest.all { @run_test(test, now) }
+}
+
+fn Diagnostics.run_test(edit self, test: SelfTest, now: Reading) {
+  if @activity(test, now) is not :running { return @monitors[Int(test)].abandon_run() }
+  _ = @monitors[Int(test)].advance(test, now)
+}
+
+pub fn Diagnostics.end_trip(edit self) {
+  for edit monitor in @monitors { monitor.abandon_run() }
+}

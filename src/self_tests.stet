@@ -1,0 +1,101 @@
+// The self-tests: when each may run, what it measures, and what counts as a failure.
+import ./codes { Verdict }
+import ./reading { Reading }
+import ./signals { degree, ticks_per_second }
+
+pub table SelfTest | code: Str | method: Method   | complaint: Str {
+  misfire_1        | "P0301"   | :misfire(0)      | "cylinder 1 misfire"
+  misfire_2        | "P0302"   | :misfire(1)      | "cylinder 2 misfire"
+  misfire_3        | "P0303"   | :misfire(2)      | "cylinder 3 misfire"
+  misfire_4        | "P0304"   | :misfire(3)      | "cylinder 4 misfire"
+  oxygen_sensor    | "P0133"   | :sensor_response | "oxygen sensor responds slowly"
+  fuel_system      | "P0171"   | :fuel_trim       | "mixture too lean"
+}
+
+pub type Method = misfire(cylinder: signals.CylinderIndex) | sensor_response | fuel_trim
+
+// A test averages its measurement over `seconds`, and that score has to be within the limit.
+pub data Procedure { seconds: Int where 1 <= it <= 60, limit: Limit, unit: Text, conditions: Text }
+pub type Limit = at_most(Int) | at_least(Int)
+
+pub fn SelfTest.procedure(self) -> Procedure {
+  match @method {
+    :misfire(_) => Procedure {
+      seconds: 5,
+      limit: :at_most(10),
+      unit: "%",
+      conditions: "with the engine running, and the car not slowing",
+    }
+    :sensor_response => Procedure {
+      seconds: 20,
+      limit: :at_least(600),
+      unit: "mV/s",
+      conditions: "at a steady 50 to 100 km/h, with coolant at 70 C or more",
+    }
+    :fuel_trim => Procedure {
+      seconds: 20,
+      limit: :at_most(20),
+      unit: "%",
+      conditions: "parked below 1000 rpm, with coolant at 70 C or more",
+    }
+  }
+}
+
+pub fn SelfTest.conditions_allow(self, now: Reading) -> Bool {
+  sensors = now.sensors
+  is_warm = now.is_closed_loop and sensors.coolant >= 70 * degree
+  match @method {
+    // While the wheels turn the engine, a missed beat can't be felt.
+    :misfire(_) => sensors.is_running and sensors.motion is not :slowing
+    :sensor_response => is_warm and sensors.motion is :steady and 50 <= sensors.speed <= 100
+    :fuel_trim => is_warm and sensors.motion is :parked and sensors.rpm < 1_000
+  }
+}
+
+// One tick's measurement, in the procedure's unit.
+fn SelfTest.measure(self, now: Reading) -> Int {
+  match @method {
+    :misfire(cylinder) => if now.sensors.missed[cylinder] { 100 } else { 0 }
+    :sensor_response => now.sensors.oxygen_change * ticks_per_second
+    :fuel_trim => (now.short_trim + now.long_trim) / 10
+  }
+}
+
+fn Limit.judge(self, score: Int) -> Verdict {
+  is_within = match self {
+    :at_most(most) => score <= most
+    :at_least(least) => score >= least
+  }
+
+  if is_within { :passed } else { :failed }
+}
+
+pub data Outcome { verdict: Verdict, score: Int }
+
+// Runs one self-test over and over.
+pub type Monitor {
+  pub readonly ticks: Size = 0,  // How far the current run has got.
+  total: Int = 0,
+  pub readonly latest: Outcome? = none,  // This is none if the test has not yet run.
+}
+
+pub fn Monitor.new() -> Monitor { Monitor {} }
+
+// Returns the verdict, if this tick finishes a run.
+pub fn Monitor.advance(edit self, test: SelfTest, now: Reading) -> Verdict? {
+  procedure = test.procedure()
+  @ticks += 1
+  @total += test.measure(now)
+  if @ticks < procedure.seconds * ticks_per_second { return none }
+
+  score = @total / @ticks
+  verdict = procedure.limit.judge(score)
+  self = Monitor { latest: Outcome { verdict, score } }
+  verdict
+}
+
+// A run has to be unbroken, so the next one starts from the beginning.
+pub fn Monitor.abandon_run(edit self) { self = Monitor { latest: @latest } }
+
+expect Limit.at_most(10).judge(10) == :passed and Limit.at_most(10).judge(11) == :failed
+expect Limit.at_least(600).judge(600) == :passed and Limit.at_least(600).judge(599) == :failed
