@@ -1,5 +1,6 @@
 // The one car that every client shares.
 import shared_state { SharedState }
+import ./codes { Policy }
 import ./computer { Computer }
 import ./engine { Engine, Fault }
 import ./reading { Reading }
@@ -9,7 +10,7 @@ pub shared port Workshop = SharedState<Car>
 
 pub type Car { pub readonly engine: Engine, pub readonly computer: Computer }
 
-pub fn Car.new() -> Car { Car { engine: Engine(), computer: Computer() } }
+pub fn Car.new(policy: Policy) -> Car { Car { engine: Engine(), computer: Computer(policy) } }
 
 pub fn Car.reading(self) -> Reading { @computer.reading(@engine.sensors()) }
 

@@ -1,9 +1,11 @@
 // Drives the whole car, without a server around it.
-import ./codes { Verdict }
+import ./codes { Status, Verdict }
 import ./self_tests { SelfTest }
 
+fn new_car() -> Car { Car(Policy { confirm_trips: 2, heal_trips: 3 }) }
+
 fn warm_car() -> Car {
-  var car = Car()
+  var car = new_car()
   car.start()
   car.wait(180)
   car
@@ -47,7 +49,7 @@ test "a healthy engine needs no correction, and its sensor switches at least onc
 }
 
 test "a cold engine idles fast and rich, until the loop closes" {
-  var car = Car()
+  var car = new_car()
   car.start()
   car.wait(10)
   cold = car.reading()
@@ -105,7 +107,7 @@ fn Car.verdict(self, test: SelfTest) -> Verdict? {
 }
 
 test "only the misfire tests run on a cold engine" {
-  var car = Car()
+  var car = new_car()
   car.wait(60)
   expect SelfTest.all.all(test => car.verdict(test) is none)
   car.start()
@@ -118,7 +120,7 @@ test "only the misfire tests run on a cold engine" {
 
 test "the sensor test needs a steady 50 to 100 km/h, and the fuel test needs a parked car" {
   (speed, tests_sensor) = each((1, false), (49, false), (50, true), (100, true), (101, false))
-  var car = Car()
+  var car = new_car()
   car.start()
   car.drive(speed)
   car.wait(600)
@@ -128,7 +130,7 @@ test "the sensor test needs a steady 50 to 100 km/h, and the fuel test needs a p
 
 test "the fuel test needs less than 1000 rpm" {
   (rpm, tests_fuel) = each((0, true), (999, true), (1_000, false))
-  var car = Car()
+  var car = new_car()
   car.start()
   car.rev(rpm)
   car.wait(600)
@@ -148,7 +150,7 @@ test "a run that's interrupted starts again" {
 }
 
 test "a run doesn't carry over into the next trip, or go on while the car slows" {
-  var car = Car()
+  var car = new_car()
   for _ in 0..2 {
     car.start()
     car.wait(4)
@@ -182,9 +184,60 @@ fn Car.drive_cycle(edit self) {
 
 test "each fault fails its own test" {
   fault = each(Fault.all)
-  var car = Car()
+  var car = new_car()
   car.plant(fault)
   car.start()
   car.drive_cycle()
   expect SelfTest.all.filter(test => car.verdict(test) == :failed) == [test_for(fault)]
+}
+
+// ## Codes
+
+fn Car.full_trip(edit self) {
+  @start()
+  @drive_cycle()
+  @stop()
+}
+
+fn Car.codes(self) -> List<(SelfTest, Status)> {
+  SelfTest.all.filter_map(test => (test, try @computer.diagnostics.record(test).code?.status))
+}
+
+test "each fault is confirmed by two trips, and healed by three after its repair" {
+  fault = each(Fault.all)
+  var car = new_car()
+  car.plant(fault)
+  for trip, status in [Status.pending, :confirmed, :confirmed, :confirmed, :healed] {
+    if trip == 2 { car.repair(fault) }
+    car.full_trip()
+    expect car.codes() == [(test_for(fault), status)]
+    expect car.reading().is_lamp_on == (status is :confirmed)
+  }
+}
+
+test "trips that never meet the test's conditions neither confirm nor heal" {
+  failing_trips = each(1, 2)
+  var car = new_car()
+  car.plant(:lazy_sensor)
+  for _ in 0..failing_trips { car.full_trip() }
+  before = car.codes()
+  if each(true, false) { car.repair(:lazy_sensor) }
+  for _ in 0..5 {
+    car.start()
+    car.wait(300)
+    car.stop()
+  }
+
+  expect car.codes() == before
+}
+
+test "one long trip doesn't confirm a fault, and nor does stopping twice" {
+  var car = new_car()
+  car.plant(:misfire_1)
+  car.start()
+  car.wait(600)
+  car.stop()
+  expect car.stop() fails :not_running
+  car.wait(600)
+  expect car.codes() == [(:misfire_1, :pending)]
 }

@@ -1,6 +1,8 @@
 import ./car { Car }
 
-fn at(ticks: Size) -> Reading { Reading { ..Car().reading(), ticks } }
+fn at(ticks: Size) -> Reading {
+  Reading { ..Car(Policy { confirm_trips: 1, heal_trips: 1 }).reading(), ticks }
+}
 
 // Takes a trip for each letter: f fails, p passes, F fails on a suspect sensor's word, and -
 // doesn't run the test. A reading's time is its trip's position.

@@ -1,4 +1,5 @@
 // The engine computer. It knows the engine only through its sensors.
+import ./codes { Policy }
 import ./diagnostics { Diagnostics }
 import ./fuel { FuelControl }
 import ./reading { Reading }
@@ -7,10 +8,10 @@ import ./signals { Outputs, Sensors }
 pub type Computer {
   ticks: Size = 0,
   fuel: FuelControl = FuelControl(),
-  pub readonly diagnostics: Diagnostics = Diagnostics(),
+  pub readonly diagnostics: Diagnostics,
 }
 
-pub fn Computer.new() -> Computer { Computer {} }
+pub fn Computer.new(policy: Policy) -> Computer { Computer { diagnostics: Diagnostics(policy) } }
 
 pub fn Computer.outputs(self, sensors: Sensors) -> Outputs {
   Outputs { extra_fuel: @fuel.extra_fuel(sensors) }
@@ -21,6 +22,7 @@ pub fn Computer.reading(self, sensors: Sensors) -> Reading {
     ticks: @ticks,
     sensors,
     is_closed_loop: fuel.is_closed_loop(sensors),
+    is_lamp_on: @diagnostics.has_confirmed_fault(),
     short_trim: @fuel.short_trim,
     long_trim: @fuel.long_trim(sensors),
   }

@@ -6,13 +6,16 @@ import tasks
 import server/config
 import server/listener
 import ./car { Car, Workshop }
+import ./codes { Policy, TripCount }
 import ./signals { ticks_per_second }
 import ./talk
 
 // Simulates a car and its engine computer. Set INSTRUCTORS to NAME:TOKEN, with commas for several.
 data Options is cli.Cli {
-  listen: net.Address,  // where students and the instructor connect
-  stepped: Bool,        // let time pass only when a client sends WAIT
+  listen: net.Address,           // where students and the instructor connect
+  confirm_trips: TripCount = 2,  // how many failing trips in a row confirm a fault
+  heal_trips: TripCount = 3,     // how many passing trips in a row heal it
+  stepped: Bool,                 // let time pass only when a client sends WAIT
 }
 
 // Ticks are due at fixed times, so that one which runs late doesn't slow the car down.
@@ -30,7 +33,8 @@ fn main() {
   options = cli.read<Options>("engine-computer")
   tokens = config.tokens_from_env("INSTRUCTORS")
   address = options.listen
-  with Workshop = shared_state.new(Car()) {
+  policy = Policy { confirm_trips: options.confirm_trips, heal_trips: options.heal_trips }
+  with Workshop = shared_state.new(Car(policy)) {
     has_listened = listener.serve(
       address.host,
       address.port,

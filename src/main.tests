@@ -27,7 +27,7 @@ test "one student drives, and another sees it" with scenarios {
   with_server(() => {
     expect ask("bob", "LIVE")
       == "time=0.0s speed=0km/h rpm=0 load=0% coolant=20.0C airflow=0.0g/s oxygen=450mV"
-        + " loop=open short_trim=+0.0% long_trim=+0.0%\nOK\n"
+        + " loop=open short_trim=+0.0% long_trim=+0.0% lamp=off\nOK\n"
     run("ann", ["START", "drive 80", "WAIT 600"])
     expect ask("bob", "LIVE")
       .contains("speed=80km/h rpm=2160 load=45% coolant=88.0C airflow=19.4g/s")
@@ -140,5 +140,33 @@ test "TESTS shows each result, and what a waiting test needs" with scenarios {
       "fuel_system result=failed score=33% max=20% now=running progress=17/20s",
       "OK",
     ]
+  })
+}
+
+test "a code keeps the snapshot of when it was first seen" with scenarios {
+  with_server(() => {
+    run("pat", ["INSTRUCTOR {token}", "PLANT misfire_2"])
+    run("ann", ["CODES", "START", "DRIVE 30", "WAIT 5"])
+    snapshot = "  first_seen {ask("ann", "LIVE")}"
+    expect ask("ann", "CODES")
+      == "P0302 status=pending failed_trips=0/2 meaning=\"cylinder 2 misfire\"\n{snapshot}"
+
+    run("ann", ["DRIVE 0", "WAIT 60", "STOP", "START", "WAIT 60", "STOP"])
+    expect ask("ann", "CODES")
+      == "P0302 status=confirmed passed_trips=0/3 meaning=\"cylinder 2 misfire\"\n{snapshot}"
+    expect ask("ann", "LIVE").contains("lamp=on")
+  })
+}
+
+test "the numbers of trips can be set" with scenarios {
+  with_flags(["--stepped", "--confirm-trips", "3", "--heal-trips", "1"], () => {
+    run("pat", ["INSTRUCTOR {token}", "PLANT misfire_2"])
+    for status in ["pending failed_trips=1/3", "pending failed_trips=2/3", "confirmed"] {
+      run("ann", ["START", "WAIT 5", "STOP"])
+      expect ask("ann", "CODES").starts_with("P0302 status={status} ")
+    }
+
+    run("pat", ["REPAIR misfire_2", "START", "WAIT 5", "STOP"])
+    expect ask("ann", "CODES").starts_with("P0302 status=healed meaning=")
   })
 }

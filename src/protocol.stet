@@ -12,6 +12,7 @@ table Verb   | arguments: Str | purpose: Str {
   wait       | "1..600"       | "skip ahead this many seconds"
   live       | ""             | "show the live values"
   tests      | ""             | "show each self-test's last result, and what it's doing now"
+  codes      | ""             | "list the fault codes, each with a snapshot of when it was first seen"
   instructor | "TOKEN"        | "sign in as the instructor"
   plant      | "FAULT"        | "instructor: give the car a fault"
   repair     | "FAULT"        | "instructor: repair a fault"
@@ -25,7 +26,7 @@ pub type Request = action(Action) | query(Query) | sign_in(token: Text) | order(
 // What a student can do to the car.
 pub type Action = start | stop | drive(Speed) | rev(Rpm) | wait(WaitSeconds)
 
-pub type Query = live | tests
+pub type Query = live | tests | codes
 
 // What only the instructor can ask for.
 pub type Order = plant(Fault) | repair(Fault) | list_faults
@@ -46,6 +47,7 @@ fn parse_arguments(verb: Verb, arguments: [Str]) -> Request? {
     (:wait, [seconds]) => :action(:wait(try WaitSeconds.of(try seconds.parse_digits(10))))
     (:live, []) => :query(:live)
     (:tests, []) => :query(:tests)
+    (:codes, []) => :query(:codes)
     (:instructor, [token]) => :sign_in(token)
     (:plant, [fault]) => :order(:plant(try Fault.from_name(fault.lower_ascii())))
     (:repair, [fault]) => :order(:repair(try Fault.from_name(fault.lower_ascii())))

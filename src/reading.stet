@@ -6,6 +6,7 @@ pub data Reading {
   ticks: Size,  // Since the server started.
   sensors: Sensors,
   is_closed_loop: Bool,
+  is_lamp_on: Bool,  // The check-engine lamp.
   short_trim: Trim,
   long_trim: Trim,
 }

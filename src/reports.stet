@@ -1,5 +1,6 @@
 // Words the answers to queries.
 import ./car { Car }
+import ./codes { Record }
 import ./fuel { Trim }
 import ./protocol { Query }
 import ./reading { Reading }
@@ -10,6 +11,7 @@ pub fn answer(car: Car, query: Query) -> List<Text> {
   match query {
     :live => [values(car.reading())]
     :tests => SelfTest.all.map(test => test_line(car, test))
+    :codes => SelfTest.all.flat_map(test => code_lines(test, car.computer.diagnostics.record(test)))
   }
 }
 
@@ -36,6 +38,20 @@ fn last_result(test: SelfTest, monitor: Monitor) -> Text {
   "{outcome.verdict.name} score={outcome.score}{procedure.unit} {limit}{procedure.unit}"
 }
 
+fn code_lines(test: SelfTest, record: Record) -> List<Text> {
+  code = record.code else return []
+  progress = match code.status {
+    :pending => " failed_trips={code.trips}/{record.policy.confirm_trips}"
+    :confirmed => " passed_trips={code.trips}/{record.policy.heal_trips}"
+    :healed => ""
+  }
+
+  [
+    "{test.code} status={code.status.name}{progress} meaning=\"{test.complaint}\"",
+    "  first_seen {values(code.first_seen)}",
+  ]
+}
+
 fn values(reading: Reading) -> Text {
   sensors = reading.sensors
   [
@@ -49,7 +65,12 @@ fn values(reading: Reading) -> Text {
     "loop={if reading.is_closed_loop { "closed" } else { "open" }}",
     "short_trim={signed_tenths(reading.short_trim)}%",
     "long_trim={signed_tenths(reading.long_trim)}%",
+    "lamp={on_or_off(reading.is_lamp_on)}",
   ].join(" ")
+}
+
+fn on_or_off(is_on: Bool) -> Str {
+  if is_on { "on" } else { "off" }
 }
 
 fn tenths(count: Size) -> Text { "{count / 10}.{count % 10}" }
