@@ -241,3 +241,39 @@ test "one long trip doesn't confirm a fault, and nor does stopping twice" {
   car.wait(600)
   expect car.codes() == [(:misfire_1, :pending)]
 }
+
+// ## Suspect sensors
+
+test "misfires aren't mistaken for a lean mixture or a lazy sensor" {
+  var car = new_car()
+  for fault in [Fault.misfire_1, :misfire_4] { car.plant(fault) }
+  for _ in 0..3 { car.full_trip() }
+  expect car.codes() == [(:misfire_1, :confirmed), (:misfire_4, :confirmed)]
+  expect car.verdict(:fuel_system) is none and car.verdict(:oxygen_sensor) is none
+}
+
+test "a leak is hidden until the lazy sensor has been repaired and has healed" {
+  var car = new_car()
+  for fault in [Fault.air_leak, :lazy_sensor] { car.plant(fault) }
+  for _ in 0..2 { car.full_trip() }
+  expect car.codes() == [(:oxygen_sensor, :confirmed)]
+
+  car.repair(:lazy_sensor)
+  for _ in 0..3 { car.full_trip() }
+  expect car.codes() == [(:oxygen_sensor, :healed)]
+
+  for _ in 0..2 { car.full_trip() }
+  expect car.codes() == [(:oxygen_sensor, :healed), (:fuel_system, :confirmed)]
+}
+
+test "a verdict doesn't count if its sensor comes under suspicion later in the trip" {
+  var car = new_car()
+  car.plant(:air_leak)
+  car.full_trip()
+  car.start()
+  car.drive_cycle()
+  car.plant(:misfire_2)
+  car.wait(10)
+  car.stop()
+  expect car.codes() == [(:misfire_2, :pending), (:fuel_system, :pending)]
+}

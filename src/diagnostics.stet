@@ -19,9 +19,15 @@ pub fn Diagnostics.has_confirmed_fault(self) -> Bool {
   @records.any(record => record.is_confirmed())
 }
 
-pub type Activity = running | waiting
+pub type Activity = running | waiting | suspended(by: SelfTest)
+
+// Returns a test whose pending or confirmed code makes this one's sensor suspect.
+fn Diagnostics.suspended_by(self, test: SelfTest) -> SelfTest? {
+  SelfTest.all.first_where(other => test.depends_on(other) and @record(other).is_open())
+}
 
 pub fn Diagnostics.activity(self, test: SelfTest, now: Reading) -> Activity {
+  if @suspended_by(test) is some(other) { return :suspended(other) }
   if test.conditions_allow(now) { :running } else { :waiting }
 }
 
@@ -37,5 +43,9 @@ fn Diagnostics.run_test(edit self, test: SelfTest, now: Reading) {
 
 pub fn Diagnostics.end_trip(edit self) {
   for edit monitor in @monitors { monitor.abandon_run() }
-  for edit record in @records { record.end_trip(true) }
+
+  // A verdict from before its sensor came under suspicion is no better than one from after. This is
+  // decided for all the tests first, since ending the trip can lift a suspicion.
+  is_trusted = SelfTest.all.map(test => @suspended_by(test) is none)
+  for index, edit record in @records { record.end_trip(is_trusted[index]) }
 }

@@ -170,3 +170,11 @@ test "the numbers of trips can be set" with scenarios {
     expect ask("ann", "CODES").starts_with("P0302 status=healed meaning=")
   })
 }
+
+test "TESTS names the code that has suspended a test" with scenarios {
+  with_server(() => {
+    run("pat", ["INSTRUCTOR {token}", "PLANT lazy_sensor"])
+    run("ann", ["START", "DRIVE 80", "WAIT 180", "DRIVE 0", "WAIT 60"])
+    expect ask("ann", "TESTS").ends_with("fuel_system result=not_run now=suspended by=P0133\nOK\n")
+  })
+}

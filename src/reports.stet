@@ -21,6 +21,7 @@ fn test_line(car: Car, test: SelfTest) -> Text {
   procedure = test.procedure()
   activity = match diagnostics.activity(test, car.reading()) {
     :running => "running progress={monitor.ticks / ticks_per_second}/{procedure.seconds}s"
+    :suspended(other) => "suspended by={other.code}"
     :waiting => "waiting needs=\"{procedure.seconds} s {procedure.conditions}\""
   }
 

@@ -14,6 +14,21 @@ pub table SelfTest | code: Str | method: Method   | complaint: Str {
 
 pub type Method = misfire(cylinder: signals.CylinderIndex) | sensor_response | fuel_trim
 
+// Whether a fault that `other` finds would make the sensor that `method` reads suspect. Both the
+// sensor test and the fuel test read the oxygen sensor, which is misled by a misfire.
+table is_misled_by(method: Method, other: Method) -> Bool {
+  :sensor_response or :fuel_trim | :misfire(_)      => true
+  :fuel_trim                     | :sensor_response => true
+  _                              | _                => false
+}
+
+pub fn SelfTest.depends_on(self, other: SelfTest) -> Bool { is_misled_by(@method, other.method) }
+
+// A test depends only on those above it, so they run first, and no two can suspend each other.
+claim every test: SelfTest, other: SelfTest {
+  if test.depends_on(other) { Int(other) < Int(test) }
+}
+
 // A test averages its measurement over `seconds`, and that score has to be within the limit.
 pub data Procedure { seconds: Int where 1 <= it <= 60, limit: Limit, unit: Text, conditions: Text }
 pub type Limit = at_most(Int) | at_least(Int)
