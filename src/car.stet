@@ -4,6 +4,7 @@ import ./codes { Policy }
 import ./computer { Computer }
 import ./engine { Engine, Fault }
 import ./reading { Reading }
+import ./self_tests { SelfTest }
 import ./signals { Rpm, Speed, ticks_per_second }
 
 pub shared port Workshop = SharedState<Car>
@@ -26,6 +27,24 @@ pub fn Car.stop(edit self) {
 
 pub fn Car.drive(edit self, speed: Speed) { @engine.drive(speed) }
 pub fn Car.rev(edit self, rpm: Rpm) { @engine.rev(rpm) }
+
+pub fn Car.clear_codes(edit self) {
+  // Every self-test is marked as not yet run, and has no code and no trips to its name.
+  claim every test: SelfTest {
+    monitor = @computer.diagnostics.monitor(test)
+    record = @computer.diagnostics.record(test)
+    monitor.latest is none
+      and monitor.ticks == 0
+      and record.code is none
+      and record.this_trip is none
+      and record.history.size == 0
+  }
+
+  // The engine, faults and all, is just as it was.
+  claim identical(@engine, old @engine)
+
+  @computer.clear_codes()
+}
 
 pub fn Car.tick(edit self) {
   @engine.tick(@computer.outputs(@engine.sensors()))

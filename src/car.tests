@@ -1,6 +1,5 @@
 // Drives the whole car, without a server around it.
 import ./codes { Status, Verdict }
-import ./self_tests { SelfTest }
 
 fn new_car() -> Car { Car(Policy { confirm_trips: 2, heal_trips: 3 }) }
 
@@ -276,4 +275,30 @@ test "a verdict doesn't count if its sensor comes under suspicion later in the t
   car.wait(10)
   car.stop()
   expect car.codes() == [(:misfire_2, :pending), (:fuel_system, :pending)]
+}
+
+// ## Clearing codes
+
+test "a cleared fault comes back, and takes as many trips as before" {
+  fault = each(Fault.all)
+  var car = new_car()
+  car.plant(fault)
+  for _ in 0..2 {
+    for status in [Status.pending, :confirmed] {
+      car.full_trip()
+      expect car.codes() == [(test_for(fault), status)]
+    }
+
+    car.clear_codes()
+    expect car.codes() == [] and SelfTest.all.all(test => car.verdict(test) is none)
+  }
+}
+
+test "a failure from before the codes were cleared doesn't count when its trip ends" {
+  var car = warm_car()
+  car.plant(:air_leak)
+  car.wait(60)
+  car.clear_codes()
+  car.stop()
+  expect car.codes() == []
 }

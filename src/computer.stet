@@ -6,12 +6,15 @@ import ./reading { Reading }
 import ./signals { Outputs, Sensors }
 
 pub type Computer {
+  policy: Policy,
   ticks: Size = 0,
   fuel: FuelControl = FuelControl(),
   pub readonly diagnostics: Diagnostics,
 }
 
-pub fn Computer.new(policy: Policy) -> Computer { Computer { diagnostics: Diagnostics(policy) } }
+pub fn Computer.new(policy: Policy) -> Computer {
+  Computer { policy, diagnostics: Diagnostics(policy) }
+}
 
 pub fn Computer.outputs(self, sensors: Sensors) -> Outputs {
   Outputs { extra_fuel: @fuel.extra_fuel(sensors) }
@@ -35,3 +38,9 @@ pub fn Computer.tick(edit self, sensors: Sensors) {
 }
 
 pub fn Computer.end_trip(edit self) { @diagnostics.end_trip() }
+
+// Forgets all that the computer has learned. A trip that's under way starts counting afresh.
+pub fn Computer.clear_codes(edit self) {
+  @diagnostics = Diagnostics(@policy)
+  @fuel = FuelControl()
+}

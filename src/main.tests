@@ -178,3 +178,19 @@ test "TESTS names the code that has suspended a test" with scenarios {
     expect ask("ann", "TESTS").ends_with("fuel_system result=not_run now=suspended by=P0133\nOK\n")
   })
 }
+
+test "CLEAR puts the lamp out and resets the tests, but the leak is still there" with scenarios {
+  with_server(() => {
+    run("pat", ["INSTRUCTOR {token}", "PLANT air_leak"])
+    run("ann", ["START", "WAIT 180", "STOP", "START", "WAIT 60", "STOP", "START"])
+    expect ask("ann", "LIVE").contains("long_trim=+25.0% lamp=on")
+
+    run("ann", ["CLEAR", "CODES"])
+    expect ask("ann", "LIVE").contains("long_trim=+0.0% lamp=off")
+    expect ask("ann", "TESTS").count("result=not_run") == 6
+    expect ask("pat", "FAULTS") == "air_leak\nOK\n"
+
+    run("ann", ["WAIT 20"])
+    expect ask("ann", "CODES").starts_with("P0171 status=pending failed_trips=0/2")
+  })
+}

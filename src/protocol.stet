@@ -13,6 +13,7 @@ table Verb   | arguments: Str | purpose: Str {
   live       | ""             | "show the live values"
   tests      | ""             | "show each self-test's last result, and what it's doing now"
   codes      | ""             | "list the fault codes, each with a snapshot of when it was first seen"
+  clear      | ""             | "erase the codes, the self-tests' results and the fuel trims"
   instructor | "TOKEN"        | "sign in as the instructor"
   plant      | "FAULT"        | "instructor: give the car a fault"
   repair     | "FAULT"        | "instructor: repair a fault"
@@ -24,7 +25,7 @@ table Verb   | arguments: Str | purpose: Str {
 pub type Request = action(Action) | query(Query) | sign_in(token: Text) | order(Order) | help | quit
 
 // What a student can do to the car.
-pub type Action = start | stop | drive(Speed) | rev(Rpm) | wait(WaitSeconds)
+pub type Action = start | stop | drive(Speed) | rev(Rpm) | wait(WaitSeconds) | clear_codes
 
 pub type Query = live | tests | codes
 
@@ -48,6 +49,7 @@ fn parse_arguments(verb: Verb, arguments: [Str]) -> Request? {
     (:live, []) => :query(:live)
     (:tests, []) => :query(:tests)
     (:codes, []) => :query(:codes)
+    (:clear, []) => :action(:clear_codes)
     (:instructor, [token]) => :sign_in(token)
     (:plant, [fault]) => :order(:plant(try Fault.from_name(fault.lower_ascii())))
     (:repair, [fault]) => :order(:repair(try Fault.from_name(fault.lower_ascii())))

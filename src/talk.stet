@@ -66,6 +66,7 @@ fn act(edit car: Car, action: Action) {
     :drive(speed) => car.drive(speed)
     :rev(rpm) => car.rev(rpm)
     :wait(seconds) => car.wait(seconds)
+    :clear_codes => car.clear_codes()
   }
 }
 
