@@ -1,15 +1,19 @@
 // The one car that every client shares.
 import shared_state { SharedState }
+import ./actuators { Actuator }
 import ./codes { Policy }
 import ./computer { Computer }
 import ./engine { Engine, Fault }
 import ./reading { Reading }
+import ./refusal { Refusal }
 import ./self_tests { SelfTest }
 import ./signals { Rpm, Speed, ticks_per_second }
 
 pub shared port Workshop = SharedState<Car>
 
 pub type Car { pub readonly engine: Engine, pub readonly computer: Computer }
+  // No test that could stall the engine is ever under way while the car moves.
+  claim if @computer.could_stall_engine() { @engine.speed == 0 and @engine.target_speed == 0 }
 
 pub fn Car.new(policy: Policy) -> Car { Car { engine: Engine(), computer: Computer(policy) } }
 
@@ -25,8 +29,22 @@ pub fn Car.stop(edit self) {
   @computer.end_trip()
 }
 
-pub fn Car.drive(edit self, speed: Speed) { @engine.drive(speed) }
+pub fn Car.drive(edit self, speed: Speed) {
+  if speed > 0 and @computer.could_stall_engine() { fail Refusal.actuating }
+  @engine.drive(speed)
+}
+
 pub fn Car.rev(edit self, rpm: Rpm) { @engine.rev(rpm) }
+
+pub fn Car.actuate(edit self, actuator: Actuator) {
+  // Only a test that could stall the engine is refused, and only if the car is moving or about to.
+  claim fails == (actuator.could_stall and (old @engine.speed > 0 or old @engine.target_speed > 0))
+  claim if fails { identical(self, old self) } else { @computer.actuator == actuator }
+
+  @computer.actuate(actuator, @engine.sensors())
+}
+
+pub fn Car.release(edit self) { @computer.release() }
 
 pub fn Car.clear_codes(edit self) {
   // Every self-test is marked as not yet run, and has no code and no trips to its name.
@@ -47,8 +65,13 @@ pub fn Car.clear_codes(edit self) {
 }
 
 pub fn Car.tick(edit self) {
+  // The engine never stalls on the road.
+  claim if old @engine.speed > 0 or @engine.speed > 0 { @engine.is_running }
+
+  was_running = @engine.is_running
   @engine.tick(@computer.outputs(@engine.sensors()))
   @computer.tick(@engine.sensors())
+  if was_running and not @engine.is_running { @computer.end_trip() }
 }
 
 // A wait holds up the other clients while it's worked out, so it has a limit.

@@ -302,3 +302,53 @@ test "a failure from before the codes were cleared doesn't count when its trip e
   car.stop()
   expect car.codes() == []
 }
+
+// ## Actuator tests
+
+test "an actuator test lasts ten seconds, and never sets a code on a healthy engine" {
+  actuator = each(Actuator.all)
+  var car = warm_car()
+  car.actuate(actuator)
+  car.wait(9)
+  expect car.reading().actuator == actuator
+  expect car.engine.is_running == (actuator is not :fuel_pump)
+  car.wait(1)
+  expect car.reading().actuator is none
+  car.wait(60)
+  expect car.codes() == []
+}
+
+test "the fan, the lamp and extra fuel each show in the live values" {
+  var car = warm_car()
+  before = car.reading()
+  expect not before.is_fan_on and not before.is_lamp_on
+  car.actuate(:fan)
+  car.wait(5)
+  expect car.reading().is_fan_on and car.reading().sensors.coolant < before.sensors.coolant
+  car.actuate(:lamp)
+  expect car.reading().is_lamp_on and not car.reading().is_fan_on
+  car.actuate(:enrich)
+  car.wait(1)
+  expect car.record()[..89].all(now => now.sensors.oxygen == 800 and not now.is_closed_loop)
+}
+
+test "the computer runs the fan to keep a parked engine from overheating" {
+  var car = warm_car()
+  for _ in 0..30 {
+    expect car.record().all(now => now.sensors.coolant <= 10_100)
+  }
+}
+
+test "cutting a misfiring cylinder smooths the idle, and cutting another stalls the engine" {
+  var car = warm_car()
+  car.plant(:misfire_2)
+  car.actuate(:injector_2)
+  expect car.record()[..100].all(now => now.sensors.rpm == 700)
+
+  car.actuate(:injector_3)
+  car.wait(3)
+  expect not car.engine.is_running
+
+  // The stall ended the trip.
+  expect car.computer.diagnostics.record(:misfire_2).code?.trips == 1
+}

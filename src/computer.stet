@@ -1,14 +1,22 @@
 // The engine computer. It knows the engine only through its sensors.
+import ./actuators { Actuator }
 import ./codes { Policy }
 import ./diagnostics { Diagnostics }
 import ./fuel { FuelControl }
 import ./reading { Reading }
-import ./signals { Outputs, Sensors }
+import ./refusal { Refusal }
+import ./signals { degree, Outputs, Sensors }
+
+const fan_starts = 100 * degree
+const fan_stops = 92 * degree
 
 pub type Computer {
   policy: Policy,
   ticks: Size = 0,
   fuel: FuelControl = FuelControl(),
+  needs_fan: Bool = false,
+  pub readonly actuator: Actuator? = none,  // The one that's being tested.
+  actuator_ends: Size = 0,
   pub readonly diagnostics: Diagnostics,
 }
 
@@ -17,24 +25,41 @@ pub fn Computer.new(policy: Policy) -> Computer {
 }
 
 pub fn Computer.outputs(self, sensors: Sensors) -> Outputs {
-  Outputs { extra_fuel: @fuel.extra_fuel(sensors) }
+  normal = Outputs {
+    extra_fuel: @fuel.extra_fuel(sensors),
+    is_fan_on: @needs_fan,
+    is_lamp_on: @diagnostics.has_confirmed_fault(),
+  }
+
+  if @actuator is some(actuator) { actuator.override(normal) } else { normal }
+}
+
+fn Computer.is_closed_loop(self, sensors: Sensors) -> Bool {
+  fuel.is_sensor_ready(sensors) and @actuator?.upsets_combustion != true
 }
 
 pub fn Computer.reading(self, sensors: Sensors) -> Reading {
+  outputs = @outputs(sensors)
   Reading {
     ticks: @ticks,
     sensors,
-    is_closed_loop: fuel.is_closed_loop(sensors),
-    is_lamp_on: @diagnostics.has_confirmed_fault(),
+    is_closed_loop: @is_closed_loop(sensors),
     short_trim: @fuel.short_trim,
     long_trim: @fuel.long_trim(sensors),
+    is_fan_on: outputs.is_fan_on,
+    is_lamp_on: outputs.is_lamp_on,
+    actuator: @actuator,
   }
 }
 
 pub fn Computer.tick(edit self, sensors: Sensors) {
   @ticks += 1
-  @fuel.correct(sensors)
+  if @is_closed_loop(sensors) { @fuel.correct(sensors) } else { @fuel.pause() }
+  @needs_fan = sensors.coolant >= if @needs_fan { fan_stops } else { fan_starts }
   @diagnostics.observe(@reading(sensors))
+
+  // This comes last, because the actuator was still affecting the sensors that were just read.
+  if @ticks >= @actuator_ends { @release() }
 }
 
 pub fn Computer.end_trip(edit self) { @diagnostics.end_trip() }
@@ -44,3 +69,16 @@ pub fn Computer.clear_codes(edit self) {
   @diagnostics = Diagnostics(@policy)
   @fuel = FuelControl()
 }
+
+// ## Actuator tests
+
+// Starts a test, in place of any that's under way.
+pub fn Computer.actuate(edit self, actuator: Actuator, sensors: Sensors) {
+  if actuator.could_stall and sensors.motion is not :parked { fail Refusal.moving }
+  @actuator = actuator
+  @actuator_ends = @ticks + actuators.test_ticks
+}
+
+pub fn Computer.release(edit self) { @actuator = none }
+
+pub fn Computer.could_stall_engine(self) -> Bool { @actuator?.could_stall == true }

@@ -1,4 +1,5 @@
 // Runs each self-test whenever it may, and keeps the fault codes that come of it.
+import ./actuators { Actuator }
 import ./codes { Policy, Record }
 import ./reading { Reading }
 import ./self_tests { Monitor, SelfTest }
@@ -19,7 +20,7 @@ pub fn Diagnostics.has_confirmed_fault(self) -> Bool {
   @records.any(record => record.is_confirmed())
 }
 
-pub type Activity = running | waiting | suspended(by: SelfTest)
+pub type Activity = running | waiting | paused(by: Actuator) | suspended(by: SelfTest)
 
 // Returns a test whose pending or confirmed code makes this one's sensor suspect.
 fn Diagnostics.suspended_by(self, test: SelfTest) -> SelfTest? {
@@ -28,6 +29,7 @@ fn Diagnostics.suspended_by(self, test: SelfTest) -> SelfTest? {
 
 pub fn Diagnostics.activity(self, test: SelfTest, now: Reading) -> Activity {
   if @suspended_by(test) is some(other) { return :suspended(other) }
+  if now.actuator is some(actuator) and actuator.upsets_combustion { return :paused(actuator) }
   if test.conditions_allow(now) { :running } else { :waiting }
 }
 

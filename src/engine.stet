@@ -2,12 +2,13 @@
 // is asked for.
 import ./refusal { Refusal }
 import ./signals {
-  Airflow, cylinders, degree, Millivolts, Motion, Outputs, Percent, Rpm, Sensors, Speed,
-  Temperature,
+  Airflow, CylinderIndex, cylinders, degree, Millivolts, Motion, Outputs, Percent, Rpm, Sensors,
+  Speed, Temperature,
 }
 
 const outside_temperature = 20 * degree
 const thermostat_temperature = 88 * degree
+const uncooled_temperature = 110 * degree  // With no air through the radiator.
 
 const warm_idle_rpm = 800
 const fast_idle_ends = 60 * degree
@@ -20,6 +21,7 @@ const healthy_oxygen_step = 250
 const lazy_oxygen_step = 20
 
 const rpm_lost_per_miss = 100
+const ticks_to_stall = 30
 
 // A misfiring cylinder pumps unburned oxygen into the exhaust, which reads as this much too little
 // fuel, in tenths of a percent.
@@ -39,6 +41,8 @@ pub type Engine {
   coolant: Temperature = outside_temperature,
   oxygen: Millivolts = oxygen_at_rest,
   last_oxygen: Millivolts = oxygen_at_rest,
+  cut_injector: CylinderIndex? = none,
+  starved_ticks: Int where 0 <= it < ticks_to_stall = 0,
 }
   // The car never moves without its engine.
   claim if @speed > 0 or @target_speed > 0 { @is_running }
@@ -63,8 +67,15 @@ pub fn Engine.start(edit self) {
 pub fn Engine.stop(edit self) {
   if not @is_running { fail Refusal.not_running }
   if @motion() is not :parked { fail Refusal.moving }
+  @halt()
+}
+
+fn Engine.halt(edit self) {
+  proved require @motion() is :parked
+
   @is_running = false
   @held_rpm = 0
+  @starved_ticks = 0
 }
 
 pub fn Engine.drive(edit self, speed: Speed) {
@@ -83,21 +94,44 @@ pub fn Engine.rev(edit self, rpm: Rpm) {
 // ## Time
 
 pub fn Engine.tick(edit self, outputs: Outputs) {
+  // Whatever the computer does, it mustn't take fuel away from a moving car.
+  proved require @motion() is :parked or (not outputs.is_pump_cut and outputs.cut_injector is none)
+
   @ticks += 1
+  @cut_injector = outputs.cut_injector
   oxygen_step = if @faults.has(:lazy_sensor) { lazy_oxygen_step } else { healthy_oxygen_step }
   @last_oxygen = @oxygen
   @oxygen = step_toward(@oxygen, @exhaust(outputs), oxygen_step)
   @speed = step_toward(@speed, @target_speed, 1)
-  @coolant = if @is_running {
-    step_toward(@coolant, thermostat_temperature, 2 + @load() / 10)
+  @coolant = @next_coolant(outputs.is_fan_on)
+
+  if not @is_starved(outputs) {
+    @starved_ticks = 0
+  } else if @starved_ticks + 1 < ticks_to_stall {
+    @starved_ticks += 1
   } else {
-    step_toward(@coolant, outside_temperature, 1)
+    @halt()
   }
+}
+
+fn Engine.next_coolant(self, is_fan_on: Bool) -> Temperature {
+  if not @is_running { return step_toward(@coolant, outside_temperature, 1) }
+  settles_at = if is_fan_on or @speed > 0 { thermostat_temperature } else { uncooled_temperature }
+  step_toward(@coolant, settles_at, 2 + @load() / 10)
+}
+
+// The engine can run on three cylinders, but only if all three are healthy.
+fn Engine.is_starved(self, outputs: Outputs) -> Bool {
+  if not @is_running { return false }
+  if outputs.is_pump_cut { return true }
+  cut = outputs.cut_injector else return false
+  misfires.any(fault => fault != misfires[cut] and @faults.has(fault))
 }
 
 // What the oxygen sensor would read, if it had time to settle.
 fn Engine.exhaust(self, outputs: Outputs) -> Millivolts {
   if not @is_running { return oxygen_at_rest }
+  if outputs.is_pump_cut or outputs.cut_injector is not none { return oxygen_lean }
   fuel = @measured_airflow() * (1_000 + outputs.extra_fuel)
   needed = @airflow() * (1_000 + leanness_per_misfire * @misfiring_cylinders())
   if fuel > needed { oxygen_rich } else { oxygen_lean }
@@ -144,7 +178,8 @@ pub fn Engine.motion(self) -> Motion {
 fn Engine.missed_beats(self) -> [Bool; cylinders] {
   var missed = [false; cylinders]
   for index, fault in misfires {
-    missed[index] = @is_running and @faults.has(fault) and (@ticks + 2 * index) % 7 < 3
+    is_misfiring = @faults.has(fault) and (@ticks + 2 * index) % 7 < 3
+    missed[index] = @is_running and (is_misfiring or @cut_injector == index)
   }
 
   missed

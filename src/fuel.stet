@@ -20,7 +20,7 @@ pub type FuelControl { pub readonly short_trim: Trim = 0, idle_trim: Trim = 0, l
 pub fn FuelControl.new() -> FuelControl { FuelControl {} }
 
 // The oxygen sensor only works once it's hot.
-pub fn is_closed_loop(sensors: Sensors) -> Bool {
+pub fn is_sensor_ready(sensors: Sensors) -> Bool {
   sensors.is_running and sensors.coolant >= closed_loop_from
 }
 
@@ -35,11 +35,6 @@ pub fn FuelControl.extra_fuel(self, sensors: Sensors) -> Int {
 }
 
 pub fn FuelControl.correct(edit self, sensors: Sensors) {
-  if not is_closed_loop(sensors) {
-    @short_trim = 0
-    return
-  }
-
   @short_trim =
     nudge(@short_trim, if sensors.oxygen > rich_above { -short_step } else { short_step })
   if @short_trim.abs() > learning_threshold {
@@ -47,6 +42,9 @@ pub fn FuelControl.correct(edit self, sensors: Sensors) {
     long_trim = nudge(long_trim, long_step * @short_trim.sign())
   }
 }
+
+// In open loop, only what has been learned is applied.
+pub fn FuelControl.pause(edit self) { @short_trim = 0 }
 
 // As in a real car, a trim stops at the limit of its authority.
 fn nudge(trim: Trim, step: Trim) -> Trim { (trim + step).clamp(-max_trim, max_trim) }

@@ -33,6 +33,7 @@ test "a cold engine ignores the sensor, and keeps what it learned" {
   for _ in 0..1_000 { fuel.correct(lean) }
 
   cold = Sensors { ..lean, coolant: 39 * degree }
-  fuel.correct(cold)
+  expect not is_sensor_ready(cold)
+  fuel.pause()
   expect fuel.short_trim == 0 and fuel.extra_fuel(cold) == 250 + 100
 }

@@ -27,7 +27,7 @@ test "one student drives, and another sees it" with scenarios {
   with_server(() => {
     expect ask("bob", "LIVE")
       == "time=0.0s speed=0km/h rpm=0 load=0% coolant=20.0C airflow=0.0g/s oxygen=450mV"
-        + " loop=open short_trim=+0.0% long_trim=+0.0% lamp=off\nOK\n"
+        + " loop=open short_trim=+0.0% long_trim=+0.0% fan=off lamp=off actuator=none\nOK\n"
     run("ann", ["START", "drive 80", "WAIT 600"])
     expect ask("bob", "LIVE")
       .contains("speed=80km/h rpm=2160 load=45% coolant=88.0C airflow=19.4g/s")
@@ -183,14 +183,45 @@ test "CLEAR puts the lamp out and resets the tests, but the leak is still there"
   with_server(() => {
     run("pat", ["INSTRUCTOR {token}", "PLANT air_leak"])
     run("ann", ["START", "WAIT 180", "STOP", "START", "WAIT 60", "STOP", "START"])
-    expect ask("ann", "LIVE").contains("long_trim=+25.0% lamp=on")
+    expect ask("ann", "LIVE").contains("long_trim=+25.0% fan=off lamp=on")
 
     run("ann", ["CLEAR", "CODES"])
-    expect ask("ann", "LIVE").contains("long_trim=+0.0% lamp=off")
+    expect ask("ann", "LIVE").contains("long_trim=+0.0% fan=off lamp=off")
     expect ask("ann", "TESTS").count("result=not_run") == 6
     expect ask("pat", "FAULTS") == "air_leak\nOK\n"
 
     run("ann", ["WAIT 20"])
     expect ask("ann", "CODES").starts_with("P0171 status=pending failed_trips=0/2")
+  })
+}
+
+// ## Actuator tests
+
+test "on the move, only the tests that can't stall the engine are accepted" with scenarios {
+  with_server(() => {
+    run("ann", ["START"])
+    for lines in [["DRIVE 50", "RELEASE"], ["WAIT 9", "DRIVE 0"]] {
+      run("ann", lines)
+      for name in ["fuel_pump", "injector_1", "injector_2", "injector_3", "injector_4"] {
+        expect ask("bob", "ACTUATE {name}") == "ERR moving: the car is moving\n"
+      }
+
+      run("bob", ["ACTUATE fan", "ACTUATE lamp", "ACTUATE enrich"])
+    }
+
+    run("bob", ["WAIT 5", "ACTUATE fuel_pump"])
+    expect ask("ann", "TESTS").count("now=paused by=fuel_pump") == 6
+    expect ask("ann", "DRIVE 50").starts_with("ERR actuating")
+    run("ann", ["RELEASE", "DRIVE 50"])
+  })
+}
+
+test "if one student drives off as another cuts the fuel pump, one of them is refused"
+    with scenarios {
+  with_server(() => {
+    run("ann", ["START"])
+    lines = ["DRIVE 50", "ACTUATE fuel_pump"]
+    replies = simulate(only: [], () => tasks.map_index(2, i => ask("student-{i}", lines[i])))
+    expect replies.count(reply => reply == "OK\n") == 1
   })
 }

@@ -1,4 +1,5 @@
 // Parses a line from a client. README.md describes the protocol.
+import ./actuators { Actuator }
 import ./car { WaitSeconds }
 import ./engine { Fault }
 import ./refusal { Refusal }
@@ -14,6 +15,8 @@ table Verb   | arguments: Str | purpose: Str {
   tests      | ""             | "show each self-test's last result, and what it's doing now"
   codes      | ""             | "list the fault codes, each with a snapshot of when it was first seen"
   clear      | ""             | "erase the codes, the self-tests' results and the fuel trims"
+  actuate    | "ACTUATOR"     | "for ten seconds, force an output on, or cut the pump or an injector"
+  release    | ""             | "end an actuator test early"
   instructor | "TOKEN"        | "sign in as the instructor"
   plant      | "FAULT"        | "instructor: give the car a fault"
   repair     | "FAULT"        | "instructor: repair a fault"
@@ -25,7 +28,15 @@ table Verb   | arguments: Str | purpose: Str {
 pub type Request = action(Action) | query(Query) | sign_in(token: Text) | order(Order) | help | quit
 
 // What a student can do to the car.
-pub type Action = start | stop | drive(Speed) | rev(Rpm) | wait(WaitSeconds) | clear_codes
+pub type Action =
+  | start
+  | stop
+  | drive(Speed)
+  | rev(Rpm)
+  | wait(WaitSeconds)
+  | clear_codes
+  | actuate(Actuator)
+  | release
 
 pub type Query = live | tests | codes
 
@@ -50,6 +61,8 @@ fn parse_arguments(verb: Verb, arguments: [Str]) -> Request? {
     (:tests, []) => :query(:tests)
     (:codes, []) => :query(:codes)
     (:clear, []) => :action(:clear_codes)
+    (:actuate, [name]) => :action(:actuate(try Actuator.from_name(name.lower_ascii())))
+    (:release, []) => :action(:release)
     (:instructor, [token]) => :sign_in(token)
     (:plant, [fault]) => :order(:plant(try Fault.from_name(fault.lower_ascii())))
     (:repair, [fault]) => :order(:repair(try Fault.from_name(fault.lower_ascii())))
@@ -63,7 +76,10 @@ fn parse_arguments(verb: Verb, arguments: [Str]) -> Request? {
 pub fn help() -> List<Text> {
   commands =
     Verb.all.map(verb => "{verb.name.upper_ascii()} {verb.arguments}".pad_end(18) + verb.purpose)
-  commands + ["FAULT is one of: {Fault.all.map(fault => fault.name).join(" ")}"]
+  commands + [
+    "ACTUATOR is one of: {Actuator.all.map(actuator => actuator.name).join(" ")}",
+    "FAULT is one of: {Fault.all.map(fault => fault.name).join(" ")}",
+  ]
 }
 
 expect parse("Drive  180\t") == :action(:drive(180))

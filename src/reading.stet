@@ -1,3 +1,4 @@
+import ./actuators { Actuator }
 import ./fuel { Trim }
 import ./signals { Sensors }
 
@@ -6,7 +7,9 @@ pub data Reading {
   ticks: Size,  // Since the server started.
   sensors: Sensors,
   is_closed_loop: Bool,
-  is_lamp_on: Bool,  // The check-engine lamp.
   short_trim: Trim,
   long_trim: Trim,
+  is_fan_on: Bool,
+  is_lamp_on: Bool,
+  actuator: Actuator?,
 }

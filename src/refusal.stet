@@ -13,4 +13,5 @@ pub table Refusal | disconnects: Bool | explanation: Str {
   running         | false             | "the engine is already running"
   not_running     | false             | "the engine isn't running"
   moving          | false             | "the car is moving"
+  actuating       | false             | "a test that could stall the engine is under way; send RELEASE"
 }

@@ -22,6 +22,7 @@ fn test_line(car: Car, test: SelfTest) -> Text {
   activity = match diagnostics.activity(test, car.reading()) {
     :running => "running progress={monitor.ticks / ticks_per_second}/{procedure.seconds}s"
     :suspended(other) => "suspended by={other.code}"
+    :paused(actuator) => "paused by={actuator.name}"
     :waiting => "waiting needs=\"{procedure.seconds} s {procedure.conditions}\""
   }
 
@@ -66,7 +67,9 @@ fn values(reading: Reading) -> Text {
     "loop={if reading.is_closed_loop { "closed" } else { "open" }}",
     "short_trim={signed_tenths(reading.short_trim)}%",
     "long_trim={signed_tenths(reading.long_trim)}%",
+    "fan={on_or_off(reading.is_fan_on)}",
     "lamp={on_or_off(reading.is_lamp_on)}",
+    "actuator={reading.actuator?.name else "none"}",
   ].join(" ")
 }
 

@@ -35,4 +35,8 @@ pub data Sensors {
 
 pub data Outputs {
   extra_fuel: Int,  // Beyond what the measured air calls for, in tenths of a percent.
+  is_fan_on: Bool,
+  is_lamp_on: Bool,  // The check-engine lamp.
+  is_pump_cut: Bool = false,
+  cut_injector: CylinderIndex? = none,
 }

@@ -67,6 +67,8 @@ fn act(edit car: Car, action: Action) {
     :rev(rpm) => car.rev(rpm)
     :wait(seconds) => car.wait(seconds)
     :clear_codes => car.clear_codes()
+    :actuate(actuator) => car.actuate(actuator)
+    :release => car.release()
   }
 }
 
