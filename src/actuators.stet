@@ -18,6 +18,8 @@ pub const test_ticks = 10 * ticks_per_second
 const enrichment = 250  // In tenths of a percent.
 
 pub fn Actuator.override(self, normal: Outputs) -> Outputs {
+  require normal.extra_fuel + enrichment <= 1_000
+
   match self {
     :fan => Outputs { ..normal, is_fan_on: true }
     :lamp => Outputs { ..normal, is_lamp_on: true }

@@ -3,6 +3,7 @@ import shared_state { SharedState }
 import ./actuators { Actuator }
 import ./codes { Policy }
 import ./computer { Computer }
+import ./diagnostics
 import ./engine { Engine, Fault }
 import ./reading { Reading }
 import ./refusal { Refusal }
@@ -15,6 +16,14 @@ pub type Car { pub readonly engine: Engine, pub readonly computer: Computer }
   // No test that could stall the engine is ever under way while the car moves.
   claim if @computer.could_stall_engine() { @engine.speed == 0 and @engine.target_speed == 0 }
 
+  // Nothing that a student does, and no amount of time, brings a fault or repairs one.
+  claim every method except [plant, repair] { identical(@engine.faults, old @engine.faults) }
+
+  // Codes change only as time passes, when a trip ends, and when they're cleared.
+  claim every method except [tick, wait, stop, clear_codes] {
+    identical(@computer.diagnostics, old @computer.diagnostics)
+  }
+
 pub fn Car.new(policy: Policy) -> Car { Car { engine: Engine(), computer: Computer(policy) } }
 
 pub fn Car.reading(self) -> Reading { @computer.reading(@engine.sensors()) }
@@ -25,6 +34,13 @@ pub fn Car.repair(edit self, fault: Fault) { @engine.repair(fault) }
 pub fn Car.start(edit self) { @engine.start() }
 
 pub fn Car.stop(edit self) {
+  claim succeeds == (old @engine.is_running and old @engine.motion() is :parked)
+  claim if succeeds {
+    diagnostics.is_one_trip_later(old @computer.diagnostics, @computer.diagnostics)
+  } else {
+    identical(self, old self)
+  }
+
   @engine.stop()
   @computer.end_trip()
 }
@@ -67,6 +83,15 @@ pub fn Car.clear_codes(edit self) {
 pub fn Car.tick(edit self) {
   // The engine never stalls on the road.
   claim if old @engine.speed > 0 or @engine.speed > 0 { @engine.is_running }
+
+  // Time alone confirms and heals nothing. Only a stall can, since that ends the trip.
+  claim if @engine.is_running == old @engine.is_running {
+    every test: SelfTest {
+      @computer.diagnostics.record(test).history == (old @computer.diagnostics).record(test).history
+        and @computer.diagnostics.record(test).is_confirmed()
+          == (old @computer.diagnostics).record(test).is_confirmed()
+    }
+  }
 
   was_running = @engine.is_running
   @engine.tick(@computer.outputs(@engine.sensors()))

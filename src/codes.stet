@@ -1,7 +1,7 @@
 // How one self-test's verdicts mature into a fault code, and how that code heals.
 import ./reading { Reading }
 
-pub type TripCount = Int where it >= 1
+pub type TripCount = Size where it >= 1
 
 // How many qualifying trips in a row it takes.
 pub data Policy { confirm_trips: TripCount, heal_trips: TripCount }
@@ -55,13 +55,8 @@ pub fn Record.is_open(self) -> Bool { @code is some(code) and code.status is not
 
 // A test runs again and again, and one failure makes the whole trip a failure.
 pub fn Record.note(edit self, verdict: Verdict, now: Reading) {
-  // A verdict alone never confirms or heals anything.
-  claim @is_confirmed() == old @is_confirmed() and @history == old @history
+  claim is_same_trip(old self, self, now)
   claim @this_trip == if old @this_trip == :failed { :failed } else { verdict }
-
-  // The snapshot is taken at the first failure, and later ones leave it alone.
-  claim @code?.first_seen
-    == if old @code is none and verdict is :failed { now } else { old @code?.first_seen }
 
   if verdict is :failed and not @is_open() {
     @code = match @code {
@@ -71,6 +66,18 @@ pub fn Record.note(edit self, verdict: Verdict, now: Reading) {
   }
 
   if @this_trip != :failed { @this_trip = verdict }
+}
+
+// During a trip nothing is confirmed or healed, a new code's snapshot is of this moment, and an old
+// code keeps the snapshot that it has.
+pub spec fn is_same_trip(before: Record, after: Record, now: Reading) -> Bool {
+  after.is_confirmed() == before.is_confirmed()
+    and after.history == before.history
+    and after.policy == before.policy
+    and match before.code {
+      some(code) => after.code?.first_seen == code.first_seen
+      none => after.code?.first_seen == if after.this_trip == :failed { now } else { none }
+    }
 }
 
 // A trip qualifies if the test reached a verdict on it, and that verdict can be trusted.

@@ -16,7 +16,7 @@ pub type Computer {
   fuel: FuelControl = FuelControl(),
   needs_fan: Bool = false,
   pub readonly actuator: Actuator? = none,  // The one that's being tested.
-  actuator_ends: Size = 0,
+  actuator_ticks_left: Size = 0,
   pub readonly diagnostics: Diagnostics,
 }
 
@@ -59,7 +59,7 @@ pub fn Computer.tick(edit self, sensors: Sensors) {
   @diagnostics.observe(@reading(sensors))
 
   // This comes last, because the actuator was still affecting the sensors that were just read.
-  if @ticks >= @actuator_ends { @release() }
+  if @actuator_ticks_left > 1 { @actuator_ticks_left -= 1 } else { @release() }
 }
 
 pub fn Computer.end_trip(edit self) { @diagnostics.end_trip() }
@@ -76,7 +76,7 @@ pub fn Computer.clear_codes(edit self) {
 pub fn Computer.actuate(edit self, actuator: Actuator, sensors: Sensors) {
   if actuator.could_stall and sensors.motion is not :parked { fail Refusal.moving }
   @actuator = actuator
-  @actuator_ends = @ticks + actuators.test_ticks
+  @actuator_ticks_left = actuators.test_ticks
 }
 
 pub fn Computer.release(edit self) { @actuator = none }

@@ -33,7 +33,33 @@ pub fn Diagnostics.activity(self, test: SelfTest, now: Reading) -> Activity {
   if test.conditions_allow(now) { :running } else { :waiting }
 }
 
+// Which tests read a suspect sensor, stated apart from the table that the code goes by.
+pub spec fn Diagnostics.reads_suspect_sensor(self, test: SelfTest) -> Bool {
+  is_misfiring = @record(:misfire_1).is_open()
+    or @record(:misfire_2).is_open()
+    or @record(:misfire_3).is_open()
+    or @record(:misfire_4).is_open()
+  match test {
+    :misfire_1 | :misfire_2 | :misfire_3 | :misfire_4 => false
+    :oxygen_sensor => is_misfiring
+    :fuel_system => is_misfiring or @record(:oxygen_sensor).is_open()
+  }
+}
+
 pub fn Diagnostics.observe(edit self, now: Reading) {
+  // A test that may not run reaches no verdict, and loses the run that it had begun.
+  claim every test: SelfTest {
+    if (old self).reads_suspect_sensor(test) or not test.conditions_allow(now) {
+      @record(test) == (old self).record(test)
+        and @monitor(test).latest == (old self).monitor(test).latest
+        and @monitor(test).ticks == 0
+    }
+  }
+
+  claim every test: SelfTest {
+    codes.is_same_trip((old self).record(test), @record(test), now)
+  }
+
   for test in SelfTest.all { @run_test(test, now) }
 }
 
@@ -43,7 +69,20 @@ fn Diagnostics.run_test(edit self, test: SelfTest, now: Reading) {
   @records[Int(test)].note(verdict, now)
 }
 
+// Whether exactly one trip has been counted, for the tests that it qualified for.
+pub spec fn is_one_trip_later(before: Diagnostics, after: Diagnostics) -> Bool {
+  every test: SelfTest {
+    codes.follows_trip_rule(
+      before.record(test),
+      after.record(test),
+      not before.reads_suspect_sensor(test),
+    )
+  }
+}
+
 pub fn Diagnostics.end_trip(edit self) {
+  claim is_one_trip_later(old self, self)
+
   for edit monitor in @monitors { monitor.abandon_run() }
 
   // A verdict from before its sensor came under suspicion is no better than one from after. This is

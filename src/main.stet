@@ -1,4 +1,6 @@
 // A simulated car and its engine computer, for students to diagnose over TCP. See README.md.
+must only panic explicitly
+
 import cli
 import net
 import shared_state
@@ -7,8 +9,13 @@ import server/config
 import server/listener
 import ./car { Car, Workshop }
 import ./codes { Policy, TripCount }
+import ./instructor { Instructor }
 import ./signals { ticks_per_second }
 import ./talk
+
+// Only a signed-in instructor can plant or repair a fault.
+claim never uses Car.plant except [Instructor.carry_out]
+claim never uses Car.repair except [Instructor.carry_out]
 
 // Simulates a car and its engine computer. Set INSTRUCTORS to NAME:TOKEN, with commas for several.
 data Options is cli.Cli {

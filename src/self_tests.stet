@@ -67,6 +67,8 @@ pub fn SelfTest.conditions_allow(self, now: Reading) -> Bool {
   }
 }
 
+const max_measurement = 10_000
+
 // One tick's measurement, in the procedure's unit.
 fn SelfTest.measure(self, now: Reading) -> Int {
   match @method {
@@ -93,6 +95,7 @@ pub type Monitor {
   total: Int = 0,
   pub readonly latest: Outcome? = none,  // This is none if the test has not yet run.
 }
+  claim @ticks < 60 * ticks_per_second and @total.abs() <= @ticks * max_measurement
 
 pub fn Monitor.new() -> Monitor { Monitor {} }
 

@@ -14,6 +14,7 @@ pub type Percent = Int where 0 <= it <= 100
 pub type Temperature = Int where 0 <= it <= 12_000  // In hundredths of a degree Celsius.
 pub type Airflow = Int where 0 <= it <= 12_000      // In hundredths of a gram per second.
 pub type Millivolts = Int where 0 <= it <= 1_000
+pub type ExtraFuel = Int where -500 <= it <= 1_000  // In tenths of a percent.
 
 pub const degree = 100
 
@@ -34,7 +35,7 @@ pub data Sensors {
 }
 
 pub data Outputs {
-  extra_fuel: Int,  // Beyond what the measured air calls for, in tenths of a percent.
+  extra_fuel: ExtraFuel,  // Beyond what the measured air calls for.
   is_fan_on: Bool,
   is_lamp_on: Bool,  // The check-engine lamp.
   is_pump_cut: Bool = false,
