@@ -1,6 +1,9 @@
 # Notes
 
 ## Open questions
+- **Which diagnostic tools do the students have?** The spec doesn't name a protocol, so there are
+  two: lines of text, which can do everything, and an ELM327 adapter for ordinary OBD-II scan tools,
+  which can read values and read and clear codes.
 - **Is there one car, or one for each student?** The spec says "the simulated car", so a server has
   one, which everyone shares. For several benches, run several servers.
 - **Do stored codes outlive the server?** Here they outlive the engine being switched off, but not

@@ -10,6 +10,7 @@ import server/listener
 import ./car { Car, Workshop }
 import ./codes { Policy, TripCount }
 import ./instructor { Instructor }
+import ./scan_tool
 import ./signals { ticks_per_second }
 import ./talk
 
@@ -20,6 +21,7 @@ claim never uses Car.repair except [Instructor.carry_out]
 // Simulates a car and its engine computer. Set INSTRUCTORS to NAME:TOKEN, with commas for several.
 data Options is cli.Cli {
   listen: net.Address,           // where students and the instructor connect
+  scan_tools: net.Address?,      // where OBD-II scan tools connect
   confirm_trips: TripCount = 2,  // how many failing trips in a row confirm a fault
   heal_trips: TripCount = 3,     // how many passing trips in a row heal it
   stepped: Bool,                 // let time pass only when a client sends WAIT
@@ -35,22 +37,40 @@ fn follow_real_time() {
   }
 }
 
+fn serve_people(address: net.Address, tokens: config.Tokens, is_stepped: Bool) {
+  has_listened = listener.serve(
+    address.host,
+    address.port,
+    talk.options,
+    port => Console.line("listening on {address.line_with_port(port)}"),
+    connection => talk.handle_connection(edit connection, tokens),
+    talk.send_goodbye,
+    background: () => if not is_stepped { follow_real_time() },
+  )
+  if not has_listened { tasks.quit(1) }
+}
+
+fn serve_scan_tools(address: net.Address) {
+  has_listened = listener.serve(
+    address.host,
+    address.port,
+    talk.options,
+    port => Console.line("listening for scan tools on {address.line_with_port(port)}"),
+    connection => scan_tool.handle_connection(edit connection),
+    scan_tool.send_goodbye,
+  )
+  if not has_listened { tasks.quit(1) }
+}
+
 // The exit code is 2 for a bad option or setting, and 1 for any other failure.
 fn main() {
   options = cli.read<Options>("engine-computer")
   tokens = config.tokens_from_env("INSTRUCTORS")
-  address = options.listen
   policy = Policy { confirm_trips: options.confirm_trips, heal_trips: options.heal_trips }
   with Workshop = shared_state.new(Car(policy)) {
-    has_listened = listener.serve(
-      address.host,
-      address.port,
-      talk.options,
-      port => Console.line("listening on {address.line_with_port(port)}"),
-      connection => talk.handle_connection(edit connection, tokens),
-      talk.send_goodbye,
-      background: () => if not options.stepped { follow_real_time() },
+    _ = tasks.all(
+      () => serve_people(options.listen, tokens, options.stepped),
+      () => if options.scan_tools is some(address) { serve_scan_tools(address) },
     )
-    if not has_listened { tasks.quit(1) }
   }
 }

@@ -1,6 +1,6 @@
 // These tests run the real main on a simulated network and clock.
 import tasks
-import server/scenarios { checkpoint, send_sigterm, wait, write_bytes }
+import server/scenarios { checkpoint, connect_to, send_sigterm, wait, write_bytes }
 
 const token = "an-Instructors-token"
 
@@ -223,5 +223,50 @@ test "if one student drives off as another cuts the fuel pump, one of them is re
     lines = ["DRIVE 50", "ACTUATE fuel_pump"]
     replies = simulate(only: [], () => tasks.map_index(2, i => ask("student-{i}", lines[i])))
     expect replies.count(reply => reply == "OK\n") == 1
+  })
+}
+
+// ## Scan tools
+
+fn with_scan_tool(scenario: concurrent fn()) {
+  with_flags(["--stepped", "--scan-tools", "127.0.0.1:35000"], () => {
+    connect_to("tool", 35000)
+    scenario()
+  })
+}
+
+fn scan(line: Str) -> Text { write_bytes("tool", "{line}\r", 1s).bytes().utf8_lossy() }
+
+test "a scan tool sets up its adapter, and reads the car that a student drives" with scenarios {
+  with_scan_tool(() => {
+    expect scan("ATZ") == "ATZ\rELM327 v1.5\r\r>"
+    expect scan("at e0") == "at e0\rOK\r\r>"
+    expect scan("ATSP0") == "OK\r\r>" and scan("ATDPN") == "A3\r\r>"
+    for line in ["ATXYZ", "STI", "1"] { expect scan(line) == "?\r\r>" }
+    expect scan("0902") == "NO DATA\r\r>"
+
+    expect scan("01 0d") == "41 0D 00\r\r>"
+    run("ann", ["START", "DRIVE 80", "WAIT 10"])
+    expect scan("\n") == "41 0D 50\r\r>"
+
+    for line in ["ATH1", "ATS0"] { expect scan(line) == "OK\r\r>" }
+    expect scan("ATL1") == "OK\r\n\r\n>"
+    expect scan("010D1") == "486B10410D5061\r\n\r\n>"
+  })
+}
+
+test "a scan tool clears the same codes that a student sees" with scenarios {
+  with_scan_tool(() => {
+    run("pat", ["INSTRUCTOR {token}", "PLANT misfire_3", "START", "WAIT 5"])
+    expect scan("07") == "07\r47 03 03 00 00 00 00\r\r>"
+
+    // This isn't a scan tool, so it's cut off before it can clear anything.
+    reply = write_bytes("tool", "hello\r04\r", 1s)
+    expect reply.bytes() == "hello\r?\r" and reply.is_closed()
+    expect ask("ann", "CODES").starts_with("P0303")
+
+    expect scan("04") == "04\r44\r\r>"
+    run("ann", ["CODES"])
+    expect ask("pat", "FAULTS") == "misfire_3\nOK\n"
   })
 }

@@ -7,10 +7,9 @@ import unix
 
 const students = 100
 
-// Reads up to the line that ends a reply.
-fn read_reply(client: net.Conn) -> Text {
+fn read_until(client: net.Conn, end: Str) -> Text {
   var reply = ""
-  while not reply.ends_with("OK\n") {
+  while not reply.ends_with(end) {
     reply.add((client.next() else panic("the server hung up")).utf8_lossy())
     if reply.contains("ERR") { panic("a command was refused") }
   }
@@ -20,17 +19,26 @@ fn read_reply(client: net.Conn) -> Text {
 
 fn ask(client: net.Conn, line: Str) -> Text {
   client.add("{line}\n".bytes)
-  read_reply(client)
+  read_until(client, "OK\n")
 }
 
 fn main() {
   program = Env.get("PROGRAM") else panic("PROGRAM isn't set")
   port = settings.port("PORT") else panic("PORT isn't set")
-  command = exec.any_program(program, ["--listen", "127.0.0.1:{port}"])
+  command = exec.any_program(program, [
+    "--listen",
+    "127.0.0.1:{port}",
+    "--scan-tools",
+    "127.0.0.1:{port + 1}",
+  ])
   instructors = exec.EnvVar { name: "INSTRUCTORS", value: "pat:an-instructors-token" }
   start = exec.Start { output: :pipe, error: :inherit, settings: [instructors] }
   :started(server) = exec.start(command, start) else panic("the server didn't start")
-  if Exec.stream(server, :output)?.next() is none { panic("the server didn't start") }
+  output = Exec.stream(server, :output) else panic("the server has no output")
+  var printed = ""
+  while printed.count("listening") < 2 {
+    printed.add((output.next() else panic("the server didn't start")).utf8_lossy())
+  }
 
   driver = net.connect("127.0.0.1", port)
   for line in ["START", "DRIVE 80"] { _ = ask(driver, line) }
@@ -38,8 +46,12 @@ fn main() {
   var clients = List<net.Conn>()
   for _ in 0..students { clients.push(net.connect("127.0.0.1", port)) }
   for client in clients { client.add("WAIT 600\n".bytes) }
-  for client in clients { _ = read_reply(client) }
+  for client in clients { _ = read_until(client, "OK\n") }
   if not ask(driver, "LIVE").contains("speed=80km/h") { panic("the car isn't cruising") }
+
+  tool = net.connect("127.0.0.1", port + 1)
+  tool.add("010D\r".bytes)
+  if read_until(tool, ">") != "010D\r41 0D 50\r\r>" { panic("the scan tool got the wrong speed") }
 
   // On Windows, :term is a kill.
   stopped = exec.stop(server, :term, 10s)

@@ -1,0 +1,97 @@
+// Handles one connection from a scan tool, by playing the ELM327 Wi-Fi adapter that most of them
+// expect, plugged into a car that speaks ISO 9141-2.
+import codec
+import net
+import shared_state
+import tasks
+import server/listener
+import ./car { Workshop }
+import ./obd { Message }
+
+const max_line_size = 256
+const identity = "ELM327 v1.5"
+const message_header: [u8] = [0x48, 0x6b, 0x10]  // A reply to the tester, from the engine computer.
+
+type Adapter {
+  echoes: Bool = true,
+  adds_linefeeds: Bool = false,
+  adds_spaces: Bool = true,
+  shows_headers: Bool = false,
+  last_command: Text = "AT",
+}
+
+pub fn handle_connection(edit connection: listener.Connection) {
+  var adapter = Adapter {}
+  loop {
+    connection.mark_idle()
+    line = connection.read_until('\r', max_line_size).filter(byte => byte is ' '..='~')
+    if adapter.echoes { connection.send(concat([line, adapter.line_end()])) }
+
+    // The client may be speaking another protocol, so its later lines mustn't run as commands.
+    lines = adapter.respond(line.utf8_lossy()) else return connection.send("?\r")
+    end = adapter.line_end()
+    connection.send("{lines.join(end)}{end}{end}>")
+  }
+}
+
+// An adapter has no message for the end of a connection.
+pub fn send_goodbye(_socket: net.Conn, _reason: listener.EndReason) {}
+
+fn Adapter.line_end(self) -> Text {
+  if @adds_linefeeds { "\r\n" } else { "\r" }
+}
+
+// Returns none if the line isn't meant for an adapter at all.
+fn Adapter.respond(edit self, line: Str) -> List<Text>? {
+  // An empty line repeats the last command.
+  command = if line.is_blank() { copy @last_command } else { line.replace(" ", "").upper_ascii() }
+  @last_command = command
+  if command.strip_prefix("AT") is some(setting) { return [@configure(setting)] }
+
+  // Other makes' commands.
+  if command.starts_with("ST") or command.starts_with("VT") { return ["?"] }
+
+  // An odd digit at the end says how many messages to wait for, and here there's no waiting.
+  request = try codec.from_hex(command.first_bytes(command.size - command.size % 2))
+  if request.is_empty() { return ["?"] }
+  messages = shared_state.change(Workshop, (car, _) => obd.answer(edit car, request))
+  if messages.is_empty() { ["NO DATA"] } else { messages.map(message => @show(message)) }
+}
+
+// Settings for the bus's protocol, timing and addresses, which make no difference here.
+const ignored_settings: [Str] = ["SP", "TP", "ST", "AT", "SH", "M0", "M1", "PC", "CAF", "AL"]
+
+fn Adapter.configure(edit self, setting: Str) -> Text {
+  match setting {
+    "Z" | "WS" => {
+      self = Adapter {}
+      return identity
+    }
+    "I" => return identity
+    "@1" => return "Teaching Engine Computer"
+    "DP" => return "AUTO, ISO 9141-2"
+    "DPN" => return "A3"
+    "RV" => return "12.6V"
+    "D" => self = Adapter {}
+    "E0" | "E1" => @echoes = setting == "E1"
+    "L0" | "L1" => @adds_linefeeds = setting == "L1"
+    "S0" | "S1" => @adds_spaces = setting == "S1"
+    "H0" | "H1" => @shows_headers = setting == "H1"
+    else => if not ignored_settings.any(name => setting.starts_with(name)) { return "?" }
+  }
+
+  "OK"
+}
+
+fn Adapter.show(self, message: Message) -> Text {
+  bytes = if @shows_headers { framed(message) } else { message }
+  bytes.map(byte => byte.hex(2).upper_ascii()).join(if @adds_spaces { " " } else { "" })
+}
+
+// The message as it would be on the wire, between its header and its checksum.
+fn framed(message: Message) -> List<u8> {
+  bytes = concat([message_header, message])
+  var checksum: u8 = 0
+  for byte in bytes { checksum = checksum +% byte }
+  bytes + [checksum]
+}
