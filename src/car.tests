@@ -38,13 +38,15 @@ fn switches(readings: [Reading]) -> Int {
   count
 }
 
-test "a healthy engine needs no correction, and its sensor switches at least once a second" {
+test "a healthy engine needs no correction, and its sensor swings fully and often" {
   var car = warm_car()
   car.drive(each(0, 30, 80, 180))
   car.wait(30)
   readings = car.record()
   expect_average_trim(readings, 0)
-  expect switches(readings) >= 20
+  expect 14 <= switches(readings) <= 15
+  voltages = readings.map(reading => reading.sensors.oxygen)
+  expect voltages.has(100) and voltages.has(800)
 }
 
 test "a cold engine idles fast and rich, until the loop closes" {

@@ -41,6 +41,8 @@ pub type Engine {
   coolant: Temperature = outside_temperature,
   oxygen: Millivolts = oxygen_at_rest,
   last_oxygen: Millivolts = oxygen_at_rest,
+  // The exhaust takes two ticks to reach the sensor, which is what keeps the mixture swinging.
+  in_pipe: [Millivolts; 2] = [oxygen_at_rest; 2],
   cut_injector: CylinderIndex? = none,
   starved_ticks: Int where 0 <= it < ticks_to_stall = 0,
 }
@@ -101,7 +103,8 @@ pub fn Engine.tick(edit self, outputs: Outputs) {
   @cut_injector = outputs.cut_injector
   oxygen_step = if @faults.has(:lazy_sensor) { lazy_oxygen_step } else { healthy_oxygen_step }
   @last_oxygen = @oxygen
-  @oxygen = step_toward(@oxygen, @exhaust(outputs), oxygen_step)
+  @oxygen = step_toward(@oxygen, @in_pipe[0], oxygen_step)
+  @in_pipe = [@in_pipe[1], @exhaust(outputs)]
   @speed = step_toward(@speed, @target_speed, 1)
   @coolant = @next_coolant(outputs.is_fan_on)
 

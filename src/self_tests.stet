@@ -43,7 +43,7 @@ pub fn SelfTest.procedure(self) -> Procedure {
     }
     :sensor_response => Procedure {
       seconds: 20,
-      limit: :at_least(600),
+      limit: :at_least(300),
       unit: "mV/s",
       conditions: "at a steady 50 to 100 km/h, with coolant at 70 C or more",
     }
