@@ -1,7 +1,7 @@
 // How one self-test's verdicts mature into a fault code, and how that code heals.
 import ./reading { Reading }
 
-pub type TripCount = Size where it >= 1
+pub type TripCount = Int where it >= 1
 
 // How many qualifying trips in a row it takes.
 pub data Policy { confirm_trips: TripCount, heal_trips: TripCount }
@@ -14,7 +14,7 @@ pub type Status = pending | confirmed | healed
 pub data Code {
   first_seen: Reading,
   status: Status = :pending,
-  trips: Size = 0,  // Toward being confirmed if it's pending, or healed if it's confirmed.
+  trips: Int = 0,  // Toward being confirmed if it's pending, or healed if it's confirmed.
   was_ever_confirmed: Bool = false,
 }
 
@@ -34,7 +34,7 @@ pub type Record {
     some(code) => match code.status {
       :pending => code.trips == streak(@history, :failed) and code.trips < @policy.confirm_trips
       :confirmed => code.trips == streak(@history, :passed) and code.trips < @policy.heal_trips
-      :healed => streak(@history, :failed) == 0
+      :healed => code.trips == 0 and streak(@history, :failed) == 0
     }
   }
 
@@ -109,6 +109,8 @@ pub spec fn follows_trip_rule(before: Record, after: Record, is_trusted: Bool) -
 }
 
 fn after_trip(code: Code, verdict: Verdict, policy: Policy) -> Code? {
+  proved require code.trips < max(policy.confirm_trips, policy.heal_trips)
+
   trips = code.trips + 1
   match (code.status, verdict) {
     (:pending, :failed) if trips < policy.confirm_trips => Code { ..code, trips }

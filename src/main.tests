@@ -270,3 +270,15 @@ test "a scan tool clears the same codes that a student sees" with scenarios {
     expect ask("pat", "FAULTS") == "misfire_3\nOK\n"
   })
 }
+
+// ## Settings
+
+test "the server won't start with a number of trips below one" with scenarios {
+  flag = each("--confirm-trips", "--heal-trips")
+  settings: List<Str> = ["INSTRUCTORS=\{}", "--listen", "127.0.0.1:8090", flag, "0"]
+  scenarios.run(main, autostart: false, settings: settings, () => {
+    since = checkpoint()
+    scenarios.start([])
+    expect since.exit_codes() == [2]
+  })
+}
