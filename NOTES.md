@@ -21,3 +21,32 @@
 5. A code's snapshot shows the moment that it was first seen, however often it's seen again.
 6. Only the instructor can plant a fault, repair one, or ask which are planted.
 7. The computer finds the fault that was planted, and blames nothing else.
+
+## Other rules
+- One failure makes a trip a failing one, even if the test passes later in it. Trips are counted
+  when they end, so the lamp comes on or goes out then.
+- One passing trip drops a pending code and its snapshot. If that code had healed before, it goes
+  back to being healed.
+- A healed code stays in `CODES`, with its first snapshot, until it's cleared. If the fault returns,
+  the code is pending again and needs the full number of trips. Scan tools don't see healed codes.
+- A pending or confirmed code suspends the tests that depend on it, even after the repair, until
+  it's dropped, healed or cleared.
+- A self-test repeats for as long as its conditions hold, and starts again if they're interrupted.
+- Codes can be cleared at any time. The trip that's under way then counts only what comes after.
+- The computer answers whether or not the engine is running.
+- The car counts as moving from the moment it's told to drive off until it has come to rest. `STOP`
+  and `REV` are refused then too.
+- The car can't drive off while the pump or an injector is cut.
+- Three seconds without the pump stall the engine, and so does cutting an injector while another
+  cylinder misfires.
+- A new actuator test replaces the one under way. Any but the fan and the lamp pauses the self-tests
+  and the fuel correction.
+- The mixture is corrected once the coolant reaches 40 C, by up to 25% in each trim. The long-term
+  trim is learned separately for idle and for load.
+- Several faults can be planted at once. Planting one twice, or repairing one that isn't there, does
+  nothing.
+- Commands and names can be in either case, but a token has to match exactly. The text port ignores
+  blank lines, and on the scan tools' port one repeats the last command.
+- A connection is closed after a line that isn't a command, a wrong token, an hour of silence, or a
+  line of over 1,024 bytes (256 from a scan tool).
+- A scan tool gets one freeze frame for each pending or confirmed code, with the oldest as frame 0.

@@ -1,9 +1,107 @@
 # Teaching Engine Computer
 
-A simulated car and its engine computer, for automotive students to diagnose over TCP.
+A simulated car and its engine computer, for automotive students to diagnose over TCP. The
+instructor plants an air leak, a lazy oxygen sensor or a misfire. The students drive the car, read
+live values and command actuators, while the computer corrects its fuel mixture, runs its self-tests
+and matures its suspicions into fault codes.
+
+## Running it
 
     stet build
     export INSTRUCTORS=pat:$(openssl rand -hex 16)
-    tmp/main --listen 127.0.0.1:7000
+    echo $INSTRUCTORS
+    tmp/main --listen 127.0.0.1:7000 --scan-tools 127.0.0.1:35000
 
-Connect with `nc 127.0.0.1 7000`, and send `HELP`.
+The instructor's token is the part after the colon. For a classroom, listen on an address that the
+students can reach. Students don't sign in, and nothing is encrypted, so keep to a network you trust.
+
+| Option | What it does |
+|-|-|
+| `--listen HOST:PORT` | Where students and the instructor connect |
+| `--scan-tools HOST:PORT` | Where OBD-II scan tools connect, if you want them |
+| `--confirm-trips N` | How many failing trips in a row confirm a fault (2) |
+| `--heal-trips N` | How many passing trips in a row heal it (3) |
+| `--stepped` | Time passes only on `WAIT`, so a lesson repeats exactly. Otherwise it also passes by itself |
+
+## A lesson
+
+Connect with any line-based client, such as `nc 127.0.0.1 7000`. Each command gets any number of
+lines and then `OK`, or else `ERR reason: explanation`. The instructor sends `INSTRUCTOR` and the
+token, and then `PLANT air_leak`. A student then sees this, with `--stepped` and without the OKs:
+
+    > START
+    > WAIT 180
+    > LIVE
+    time=180.0s speed=0km/h rpm=800 load=20% coolant=92.0C airflow=2.4g/s oxygen=100mV loop=closed short_trim=+8.5% long_trim=+25.0% fan=off lamp=off actuator=none
+    > REV 2500
+    > WAIT 30
+    > LIVE
+    time=210.0s speed=0km/h rpm=2500 load=20% coolant=96.0C airflow=9.2g/s oxygen=550mV loop=closed short_trim=-1.5% long_trim=+8.2% fan=on lamp=off actuator=none
+    > STOP
+    > START
+    > WAIT 30
+    > STOP
+    > CODES
+    P0171 status=confirmed passed_trips=0/3 meaning="mixture too lean"
+      first_seen time=144.9s speed=0km/h rpm=800 load=20% coolant=77.9C airflow=2.4g/s oxygen=100mV loop=closed short_trim=+8.0% long_trim=+25.0% fan=off lamp=off actuator=none
+
+The trims add a third more fuel at idle, but much less at 2500 rpm, which is the mark of a leak.
+
+| Command | What it does |
+|-|-|
+| `START`, `STOP` | Start the engine and switch it off. A trip lasts from one to the other, or to a stall |
+| `DRIVE 0..180` | Speed up or brake to this many km/h, at 10 km/h a second, and hold it |
+| `REV 0..6000` | Hold this many rpm while parked, or idle with 0 |
+| `WAIT 1..600` | Skip ahead this many seconds, for everyone |
+| `LIVE` | Show the live values |
+| `TESTS` | Show each self-test's last result, and whether it's running, waiting, paused or suspended |
+| `CODES` | List the codes, each with a snapshot of when it was first seen |
+| `CLEAR` | Erase the codes, the self-tests' results and the fuel trims |
+| `ACTUATE NAME` | For ten seconds, force on the `fan` or the `lamp`, `enrich` the mixture, or cut the `fuel_pump` or `injector_1` to `injector_4`. The cuts could stall the engine |
+| `RELEASE` | End an actuator test early |
+| `INSTRUCTOR TOKEN` | Sign this connection in |
+| `PLANT FAULT`, `REPAIR FAULT`, `FAULTS` | For the instructor: `air_leak`, `lazy_sensor`, or `misfire_1` to `misfire_4` |
+| `HELP`, `QUIT` | List the commands, or disconnect |
+
+## The self-tests
+
+| Test | Code | It needs | It fails on | It's suspended by |
+|-|-|-|-|-|
+| `misfire_1` to `misfire_4` | P0301 to P0304 | 5 s with the engine running and the car not slowing | over 10% of beats missed | |
+| `oxygen_sensor` | P0133 | 20 s at a steady 50 to 100 km/h, at 70 C or more | a signal that moves under 300 mV/s | a misfire code |
+| `fuel_system` | P0171 | 20 s parked below 1000 rpm, at 70 C or more | trims that add over 20% | a misfire code or P0133 |
+
+The first failure stores a *pending* code. A trip *qualifies* for a test if the test finished on it
+and isn't suspended when it ends. Enough failing trips in a row make the code *confirmed*, which
+lights the lamp, and enough passing ones then make it *healed*. Other trips are left out of the count.
+
+## Scan tools
+
+The second port acts as an ELM327 Wi-Fi adapter on an ISO 9141-2 car. It answers OBD-II services 01
+(live values and readiness), 02 (snapshots), 03 (confirmed codes), 04 (clear) and 07 (pending codes).
+Driving and actuator tests need the first port. It hasn't been tried with a commercial tool.
+
+## What's proved
+
+- When a trip ends, a fault is confirmed exactly if the set number of qualifying trips in a row have
+  failed, and a confirmed one is healed exactly if the set number have passed. A trip that doesn't
+  qualify leaves the code as it was. `STOP` counts one trip, and until a trip ends, time confirms
+  and heals nothing.
+- Clearing marks every self-test as not yet run, erases every code and leaves the engine as it was.
+- Nothing but `PLANT` and `REPAIR` changes the faults, and only the instructor's commands use those.
+- An actuator test is refused exactly when it could stall the engine and the car is moving or about
+  to. No such test is ever under way while the car moves, and the engine never stalls on the road.
+- A self-test reaches no verdict while its sensor is suspect, or while the check of its driving
+  conditions says no.
+- A code's snapshot is the reading from the moment it was stored, and stays the same for as long as
+  the code is kept.
+
+## What's only tested
+
+- That the driving conditions and limits are those in the table, and that a test does run when they
+  are met.
+- That each planted fault is found and nothing else is blamed, over random lessons too.
+- The engine's behavior and the fuel correction, that a stall ends the trip, and when a pending code
+  is dropped.
+- Both protocols: that each command reaches the right rule, that the replies show the right values,
+  signing in, and that students can't list the faults.
