@@ -93,8 +93,8 @@ Driving and actuator tests need the first port. It hasn't been tried with a comm
   to. No such test is ever under way while the car moves, and the engine never stalls on the road.
 - A self-test reaches no verdict while its sensor is suspect, or while the check of its driving
   conditions says no.
-- A code's snapshot is the reading from the moment it was stored, and stays the same for as long as
-  the code is kept.
+- A code's snapshot is the reading on which its test first failed, and stays the same for as long as
+  the code is kept. That this matches what `LIVE` showed at the time is only tested.
 
 ## What's only tested
 
