@@ -21,6 +21,8 @@
 5. A code's snapshot shows the moment that it was first seen, however often it's seen again.
 6. Only the instructor can plant a fault, repair one, or ask which are planted.
 7. The computer finds the fault that was planted, and blames nothing else.
+8. A self-test never passes on a trip that had its fault planted throughout, so such a trip never
+   drops or heals the code.
 
 ## Other rules
 - One failure makes a trip a failing one, even if the test passes later in it. Trips are counted
@@ -32,6 +34,8 @@
 - A pending or confirmed code suspends the tests that depend on it, even after the repair, until
   it's dropped, healed or cleared.
 - A self-test repeats for as long as its conditions hold, and starts again if they're interrupted.
+- The fuel test passes only if, after the run's first second, trims within its limit turned the
+  mixture from lean to rich. A run with a low score that never did has no verdict, and starts again.
 - Codes can be cleared at any time. The trip that's under way then counts only what comes after.
 - The computer answers whether or not the engine is running.
 - The car counts as moving from the moment it's told to drive off until it has come to rest. `STOP`

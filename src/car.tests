@@ -243,6 +243,72 @@ test "one long trip doesn't confirm a fault, and nor does stopping twice" {
   expect car.codes() == [(:misfire_1, :pending)]
 }
 
+// ## Trims that lag behind the mixture
+
+// A parked car whose leak has been confirmed, and which one passing trip would heal.
+fn car_with_confirmed_leak() -> Car {
+  var car = Car(Policy { confirm_trips: 1, heal_trips: 1 })
+  car.plant(:air_leak)
+  car.start()
+  car.wait(240)
+  car.stop()
+  car
+}
+
+fn Car.hold_rpm(edit self, rpm: Rpm, seconds: WaitSeconds) {
+  @rev(rpm)
+  @wait(seconds)
+}
+
+test "a leak doesn't heal because a lazy sensor slows the trims after revving" {
+  var car = car_with_confirmed_leak()
+  car.plant(:lazy_sensor)
+  car.start()
+  car.hold_rpm(1_690, each(30..38))  // The idle trim still applies here, and learns to add less.
+  car.hold_rpm(1_750, 30)
+  car.hold_rpm(6_000, each(1..8))
+  car.hold_rpm(each(0, 999), 20)
+  car.stop()
+  expect car.codes() == [(:fuel_system, :confirmed)]
+}
+
+test "a leak doesn't heal because blips of the throttle have dragged the idle trim down" {
+  var car = car_with_confirmed_leak()
+  car.start()
+  for _ in 0..each(40, 80) {
+    car.hold_rpm(1_750, 20)
+    car.hold_rpm(6_000, 2)
+    car.hold_rpm(0, 1)
+  }
+
+  car.hold_rpm(2_000, 1)
+  car.hold_rpm(0, 20)
+  car.stop()
+  expect car.codes() == [(:fuel_system, :confirmed)]
+}
+
+test "a run whose trims are still catching up with a leak has no verdict, and the next one fails" {
+  var car = car_with_confirmed_leak()
+  car.plant(:lazy_sensor)
+  car.clear_codes()
+  car.start()
+  car.hold_rpm(6_000, 4)
+  car.hold_rpm(999, 20)
+  expect car.verdict(:fuel_system) is none
+  car.wait(20)
+  expect car.verdict(:fuel_system) == :failed
+}
+
+test "a repaired leak passes its first run, even with a lazy sensor" {
+  var car = car_with_confirmed_leak()
+  car.repair(:air_leak)
+  if each(false, true) { car.plant(:lazy_sensor) }
+  car.start()
+  car.hold_rpm(each(0, 999), 20)
+  car.stop()
+  expect car.codes() == [(:fuel_system, :healed)]
+}
+
 // ## Suspect sensors
 
 test "misfires aren't mistaken for a lean mixture or a lazy sensor" {

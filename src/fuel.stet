@@ -24,6 +24,8 @@ pub fn is_sensor_ready(sensors: Sensors) -> Bool {
   sensors.is_running and sensors.coolant >= closed_loop_from
 }
 
+pub fn reads_rich(sensors: Sensors) -> Bool { sensors.oxygen > rich_above }
+
 pub fn FuelControl.long_trim(self, sensors: Sensors) -> Trim {
   if sensors.airflow < idle_airflow_below { @idle_trim } else { @load_trim }
 }
@@ -35,8 +37,7 @@ pub fn FuelControl.extra_fuel(self, sensors: Sensors) -> Int {
 }
 
 pub fn FuelControl.correct(edit self, sensors: Sensors) {
-  @short_trim =
-    nudge(@short_trim, if sensors.oxygen > rich_above { -short_step } else { short_step })
+  @short_trim = nudge(@short_trim, if reads_rich(sensors) { -short_step } else { short_step })
   if @short_trim.abs() > learning_threshold {
     edit long_trim = if sensors.airflow < idle_airflow_below { @idle_trim } else { @load_trim }
     long_trim = nudge(long_trim, long_step * @short_trim.sign())

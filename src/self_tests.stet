@@ -1,5 +1,6 @@
 // The self-tests: when each may run, what it measures, and what counts as a failure.
 import ./codes { Verdict }
+import ./fuel
 import ./reading { Reading }
 import ./signals { degree, ticks_per_second }
 
@@ -87,27 +88,53 @@ fn Limit.judge(self, score: Int) -> Verdict {
   if is_within { :passed } else { :failed }
 }
 
+// Low trims don't show that the engine needs no more fuel, since they may still be catching up with
+// a leak. What shows it is that they turn the mixture from lean to rich.
+type Mixture = unknown | lean | corrected
+
+table next_mixture(mixture: Mixture, reads_rich: Bool, trims: Verdict) -> Mixture {
+  :corrected | _     | _       => :corrected
+  _          | false | _       => :lean
+  :lean      | true  | :passed => :corrected
+  _          | true  | _       => :unknown
+}
+
+// For this long, the sensor may be reading exhaust from before the run began.
+const stale_exhaust_ticks = ticks_per_second
+
 pub data Outcome { verdict: Verdict, score: Int }
 
 // Runs one self-test over and over.
 pub type Monitor {
   pub readonly ticks: Size = 0,  // How far the current run has got.
   total: Int = 0,
+  mixture: Mixture = :unknown,           // Only the fuel test watches this.
   pub readonly latest: Outcome? = none,  // This is none if the test has not yet run.
 }
   claim @ticks < 60 * ticks_per_second and @total.abs() <= @ticks * max_measurement
 
 pub fn Monitor.new() -> Monitor { Monitor {} }
 
-// Returns the verdict, if this tick finishes a run.
+// Returns the verdict, if this tick finishes a run that has one.
 pub fn Monitor.advance(edit self, test: SelfTest, now: Reading) -> Verdict? {
   procedure = test.procedure()
+  measurement = test.measure(now)
   @ticks += 1
-  @total += test.measure(now)
+  @total += measurement
+  if test.method is :fuel_trim and @ticks > stale_exhaust_ticks {
+    trims = procedure.limit.judge(measurement)
+    @mixture = next_mixture(@mixture, fuel.reads_rich(now.sensors), trims)
+  }
+
   if @ticks < procedure.seconds * ticks_per_second { return none }
 
   score = @total / @ticks
   verdict = procedure.limit.judge(score)
+  if test.method is :fuel_trim and verdict is :passed and @mixture is not :corrected {
+    @abandon_run()
+    return none
+  }
+
   self = Monitor { latest: Outcome { verdict, score } }
   verdict
 }
