@@ -131,7 +131,7 @@ pub fn Monitor.advance(edit self, test: SelfTest, now: Reading) -> Verdict? {
   score = @total / @ticks
   verdict = procedure.limit.judge(score)
   if test.method is :fuel_trim and verdict is :passed and @mixture is not :corrected {
-    @abandon_run()
+    self = Monitor { latest: @latest }
     return none
   }
 
