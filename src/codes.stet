@@ -38,12 +38,23 @@ pub type Record {
     }
   }
 
+  // Only a fault that once failed enough trips in a row is ever confirmed or healed, and the code
+  // of one that did is never lost.
+  claim if @code is some(code) and code.status is not :pending { code.was_ever_confirmed }
+  claim (@code?.was_ever_confirmed == true) == once_failed(@history, @policy.confirm_trips)
+
 // How many of the latest trips in a row had this verdict.
 pub spec fn streak(history: [Verdict], verdict: Verdict) -> Int {
   claim result >= 0
 
   if history.last() != verdict { return 0 }
   1 + streak(history[..history.size - 1], verdict)
+}
+
+// Whether this many trips in a row have failed, at any point.
+pub spec fn once_failed(history: [Verdict], trips: Int) -> Bool {
+  if history.size == 0 { return false }
+  streak(history, :failed) >= trips or once_failed(history[..history.size - 1], trips)
 }
 
 pub fn Record.new(policy: Policy) -> Record { Record { policy } }
@@ -55,7 +66,7 @@ pub fn Record.is_open(self) -> Bool { @code is some(code) and code.status is not
 
 // A test runs again and again, and one failure makes the whole trip a failure.
 pub fn Record.note(edit self, verdict: Verdict, now: Reading) {
-  claim is_same_trip(old self, self, now)
+  claim is_same_trip(old self, self) and takes_snapshot(old self, self, now)
   claim @this_trip == if old @this_trip == :failed { :failed } else { verdict }
 
   if verdict is :failed and not @is_open() {
@@ -68,16 +79,21 @@ pub fn Record.note(edit self, verdict: Verdict, now: Reading) {
   if @this_trip != :failed { @this_trip = verdict }
 }
 
-// During a trip nothing is confirmed or healed, a new code's snapshot is of this moment, and an old
-// code keeps the snapshot that it has.
-pub spec fn is_same_trip(before: Record, after: Record, now: Reading) -> Bool {
-  after.is_confirmed() == before.is_confirmed()
-    and after.history == before.history
-    and after.policy == before.policy
-    and match before.code {
-      some(code) => after.code?.first_seen == code.first_seen
-      none => after.code?.first_seen == if after.this_trip == :failed { now } else { none }
-    }
+// During a trip nothing is confirmed or healed, and no verdict is forgotten. All that can happen to
+// a code is that a failure makes it pending, and an old code keeps the snapshot that it has.
+pub spec fn is_same_trip(before: Record, after: Record) -> Bool {
+  if after.history != before.history or after.policy != before.policy { return false }
+  if before.this_trip is not none and after.this_trip is none { return false }
+  if before.this_trip == :failed and after.this_trip != :failed { return false }
+  if before.is_open() or after.this_trip != :failed { return after.code == before.code }
+  if before.code is some(code) and after.code?.first_seen != code.first_seen { return false }
+  after.code?.status == :pending
+}
+
+// A new code's snapshot is of this moment.
+pub spec fn takes_snapshot(before: Record, after: Record, now: Reading) -> Bool {
+  before.code is not none
+    or after.code?.first_seen == if after.this_trip == :failed { now } else { none }
 }
 
 // A trip qualifies if the test reached a verdict on it, and that verdict can be trusted.
@@ -90,8 +106,8 @@ pub fn Record.end_trip(edit self, is_trusted: Bool) {
   if @code is some(code) { @code = after_trip(code, verdict, @policy) }
 }
 
-// A fault is confirmed exactly when enough qualifying trips in a row have failed, and healed
-// exactly when enough have passed. Any other trip changes nothing.
+// A trip that qualifies is counted once, and any other changes nothing. A code that's kept keeps
+// its snapshot.
 pub spec fn follows_trip_rule(before: Record, after: Record, is_trusted: Bool) -> Bool {
   if after.this_trip is not none or after.policy != before.policy { return false }
   if after.code is some(code) and before.code?.first_seen != code.first_seen { return false }
@@ -100,12 +116,20 @@ pub spec fn follows_trip_rule(before: Record, after: Record, is_trusted: Bool) -
   }
 
   (before.this_trip is some(verdict) and after.history == before.history + [verdict])
-    and if before.is_confirmed() {
-      has_healed = streak(after.history, :passed) >= after.policy.heal_trips
-      after.code?.status == if has_healed { :healed } else { :confirmed }
-    } else {
-      after.is_confirmed() == (streak(after.history, :failed) >= after.policy.confirm_trips)
-    }
+    and after.code?.status == status_due(before.is_confirmed(), after.history, after.policy)
+}
+
+// A fault is confirmed exactly when enough qualifying trips in a row have failed, and healed
+// exactly when enough have passed. Only a passing trip drops a code, and only one that was never
+// confirmed.
+pub spec fn status_due(was_confirmed: Bool, history: [Verdict], policy: Policy) -> Status? {
+  if was_confirmed {
+    return if streak(history, :passed) >= policy.heal_trips { :healed } else { :confirmed }
+  }
+
+  if streak(history, :failed) >= policy.confirm_trips { return :confirmed }
+  if history.last() == :failed { return :pending }
+  if once_failed(history, policy.confirm_trips) { :healed } else { none }
 }
 
 fn after_trip(code: Code, verdict: Verdict, policy: Policy) -> Code? {

@@ -68,13 +68,27 @@ test "any run of trips agrees with a search of its letters" (
   confirm: SmallCount,
   heal: SmallCount,
 ) {
-  var letters = "", qualifying = "", is_confirmed = false
-  for trip in trips {
+  var letters = "", qualifying = "", is_confirmed = false, is_suspected = false
+  var first_seen: Int? = none
+  for position, trip in trips {
     letter = ["f", "p", "F", "-"][Int(trip)]
     letters.add(letter)
     if letter is "f" | "p" { qualifying.add(letter) }
     if qualifying.ends_with("f".repeat(confirm)) { is_confirmed = true }
     if qualifying.ends_with("p".repeat(heal)) { is_confirmed = false }
-    expect after_trips(letters, confirm, heal).is_confirmed() == is_confirmed
+    if letter != "-" { is_suspected = letter != "p" }
+    status = model_status(is_confirmed, is_suspected, qualifying.contains("f".repeat(confirm)))
+    first_seen = if status is none { none } else { first_seen else position }
+
+    record = after_trips(letters, confirm, heal)
+    expect record.is_confirmed() == is_confirmed
+    expect record.code?.status == status and record.code?.first_seen.ticks == first_seen
   }
+}
+
+table model_status(is_confirmed: Bool, is_suspected: Bool, was_confirmed: Bool) -> Status? {
+  true  | _     | _     => :confirmed
+  false | true  | _     => :pending
+  false | false | true  => :healed
+  false | false | false => none
 }

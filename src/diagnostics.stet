@@ -57,7 +57,8 @@ pub fn Diagnostics.observe(edit self, now: Reading) {
   }
 
   claim every test: SelfTest {
-    codes.is_same_trip((old self).record(test), @record(test), now)
+    codes.is_same_trip((old self).record(test), @record(test))
+      and codes.takes_snapshot((old self).record(test), @record(test), now)
   }
 
   for test in SelfTest.all { @run_test(test, now) }
