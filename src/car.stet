@@ -19,12 +19,19 @@ pub type Car { pub readonly engine: Engine, pub readonly computer: Computer }
   // Nothing that a student does, and no amount of time, brings a fault or repairs one.
   claim every method except [plant, repair] { identical(@engine.faults, old @engine.faults) }
 
+  // Nothing changes the set numbers of trips.
+  claim every method { @computer.policy == old @computer.policy }
+
   // Codes change only as time passes, when a trip ends, and when they're cleared.
   claim every method except [tick, wait, stop, clear_codes] {
     identical(@computer.diagnostics, old @computer.diagnostics)
   }
 
-pub fn Car.new(policy: Policy) -> Car { Car { engine: Engine(), computer: Computer(policy) } }
+pub fn Car.new(policy: Policy) -> Car {
+  claim result.computer.policy == policy
+
+  Car { engine: Engine(), computer: Computer(policy) }
+}
 
 pub fn Car.reading(self) -> Reading { @computer.reading(@engine.sensors()) }
 
@@ -72,6 +79,11 @@ pub fn Car.clear_codes(edit self) {
       and record.code is none
       and record.this_trip is none
       and record.history.size == 0
+  }
+
+  // A fault takes as many trips to confirm or heal as it did before.
+  claim every test: SelfTest {
+    @computer.diagnostics.record(test).policy == (old @computer.diagnostics).record(test).policy
   }
 
   // The engine, faults and all, is just as it was.

@@ -5,13 +5,14 @@ import ./diagnostics { Diagnostics }
 import ./fuel { FuelControl }
 import ./reading { Reading }
 import ./refusal { Refusal }
+import ./self_tests { SelfTest }
 import ./signals { degree, Outputs, Sensors }
 
 const fan_starts = 100 * degree
 const fan_stops = 92 * degree
 
 pub type Computer {
-  policy: Policy,
+  pub readonly policy: Policy,
   ticks: Size = 0,
   fuel: FuelControl = FuelControl(),
   needs_fan: Bool = false,
@@ -19,6 +20,8 @@ pub type Computer {
   actuator_ticks_left: Size = 0,
   pub readonly diagnostics: Diagnostics,
 }
+  // Every self-test counts toward the numbers of trips that were set.
+  claim every test: SelfTest { @diagnostics.record(test).policy == @policy }
 
 pub fn Computer.new(policy: Policy) -> Computer {
   Computer { policy, diagnostics: Diagnostics(policy) }

@@ -158,8 +158,10 @@ test "a code keeps the snapshot of when it was first seen" with scenarios {
   })
 }
 
-test "the numbers of trips can be set" with scenarios {
+test "the numbers of trips can be set, and CLEAR keeps them" with scenarios {
+  is_cleared = each(false, true)
   with_flags(["--stepped", "--confirm-trips", "3", "--heal-trips", "1"], () => {
+    if is_cleared { run("ann", ["CLEAR"]) }
     run("pat", ["INSTRUCTOR {token}", "PLANT misfire_2"])
     for status in ["pending failed_trips=1/3", "pending failed_trips=2/3", "confirmed"] {
       run("ann", ["START", "WAIT 5", "STOP"])
