@@ -13,6 +13,11 @@ pub table Actuator | upsets_combustion: Bool | could_stall: Bool {
   injector_4       | true                    | true
 }
 
+// For claims, stated apart from the table that the code goes by.
+pub spec fn leaves_mixture(actuator: Actuator?) -> Bool {
+  actuator is none or actuator == :fan or actuator == :lamp
+}
+
 pub const test_ticks = 10 * ticks_per_second
 
 const enrichment = 250  // In tenths of a percent.

@@ -1,5 +1,7 @@
 // Drives the whole car, without a server around it.
 import ./codes { Status, Verdict }
+import ./diagnostics { Activity }
+import ./signals { Sensors }
 
 fn new_car() -> Car { Car(Policy { confirm_trips: 2, heal_trips: 3 }) }
 
@@ -136,6 +138,31 @@ test "the fuel test needs less than 1000 rpm" {
   car.rev(rpm)
   car.wait(600)
   expect (car.verdict(:fuel_system) == :passed) == tests_fuel
+}
+
+test "the sensor and fuel tests begin on the tick that the coolant reaches 70 C" {
+  (test, speed) = each((SelfTest.fuel_system, 0), (:oxygen_sensor, 80))
+  var car = new_car()
+  car.start()
+  car.drive(speed)
+  while car.reading().sensors.coolant < 7_000 {
+    expect car.computer.diagnostics.monitor(test).ticks == 0
+    car.tick()
+  }
+
+  for _ in 1..200 {
+    expect car.verdict(test) is none
+    car.tick()
+  }
+
+  expect car.verdict(test) == :passed
+
+  // The coolant warms in steps, which may skip the edge itself.
+  warm = car.reading()
+  for (coolant, activity) in [(6_999, Activity.waiting), (7_000, :running)] {
+    now = Reading { ..warm, sensors: Sensors { ..warm.sensors, coolant } }
+    expect car.computer.diagnostics.activity(test, now) == activity
+  }
 }
 
 test "a run that's interrupted starts again" {

@@ -42,6 +42,12 @@ fn Computer.is_closed_loop(self, sensors: Sensors) -> Bool {
 }
 
 pub fn Computer.reading(self, sensors: Sensors) -> Reading {
+  claim result.sensors == sensors and result.actuator == @actuator
+
+  // The mixture is corrected from 40 C, unless an actuator test is upsetting it.
+  claim result.is_closed_loop
+    == (sensors.is_running and sensors.coolant >= 4_000 and actuators.leaves_mixture(@actuator))
+
   outputs = @outputs(sensors)
   Reading {
     ticks: @ticks,

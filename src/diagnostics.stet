@@ -49,7 +49,7 @@ pub spec fn Diagnostics.reads_suspect_sensor(self, test: SelfTest) -> Bool {
 pub fn Diagnostics.observe(edit self, now: Reading) {
   // A test that may not run reaches no verdict, and loses the run that it had begun.
   claim every test: SelfTest {
-    if (old self).reads_suspect_sensor(test) or not test.conditions_allow(now) {
+    if (old self).reads_suspect_sensor(test) or not test.has_conditions(now) {
       @record(test) == (old self).record(test)
         and @monitor(test).latest == (old self).monitor(test).latest
         and @monitor(test).ticks == 0

@@ -58,6 +58,8 @@ pub fn SelfTest.procedure(self) -> Procedure {
 }
 
 pub fn SelfTest.conditions_allow(self, now: Reading) -> Bool {
+  claim result == @has_conditions(now)
+
   sensors = now.sensors
   is_warm = now.is_closed_loop and sensors.coolant >= 70 * degree
   match @method {
@@ -117,6 +119,8 @@ pub fn Monitor.new() -> Monitor { Monitor {} }
 
 // Returns the verdict, if this tick finishes a run that has one.
 pub fn Monitor.advance(edit self, test: SelfTest, now: Reading) -> Verdict? {
+  claim has_advanced(test, old self, self, result)
+
   procedure = test.procedure()
   measurement = test.measure(now)
   @ticks += 1
@@ -144,3 +148,52 @@ pub fn Monitor.abandon_run(edit self) { self = Monitor { latest: @latest } }
 
 expect Limit.at_most(10).judge(10) == :passed and Limit.at_most(10).judge(11) == :failed
 expect Limit.at_least(600).judge(600) == :passed and Limit.at_least(600).judge(599) == :failed
+
+// ## README.md's table of self-tests, for claims
+//
+// These share no helper or constant with the code, so that a slip there can't change both.
+
+pub spec fn SelfTest.has_conditions(self, now: Reading) -> Bool {
+  sensors = now.sensors
+  if self is :misfire_1 | :misfire_2 | :misfire_3 | :misfire_4 {
+    return sensors.is_running and sensors.motion != :slowing
+  }
+
+  if sensors.coolant < 7_000 or not now.is_closed_loop { return false }
+  if self is :oxygen_sensor {
+    sensors.motion == :steady and sensors.speed >= 50 and sensors.speed <= 100
+  } else {
+    sensors.motion == :parked and sensors.rpm <= 999
+  }
+}
+
+pub spec fn SelfTest.ticks_needed(self) -> Int {
+  if self is :oxygen_sensor | :fuel_system { 200 } else { 50 }
+}
+
+pub spec fn SelfTest.fails_on(self, score: Int) -> Bool {
+  match self {
+    :misfire_1 | :misfire_2 | :misfire_3 | :misfire_4 => score > 10
+    :oxygen_sensor => score < 300
+    :fuel_system => score > 20
+  }
+}
+
+// A run has no verdict until it has lasted its full time, and then only the fuel test may lack one.
+pub spec fn has_advanced(
+  test: SelfTest,
+  before: Monitor,
+  after: Monitor,
+  verdict: Verdict?,
+) -> Bool {
+  is_finished = before.ticks + 1 >= test.ticks_needed()
+  if after.ticks != (if is_finished { 0 } else { before.ticks + 1 }) { return false }
+  if verdict is none {
+    return after.latest == before.latest and (not is_finished or test is :fuel_system)
+  }
+
+  outcome = after.latest else return false
+  is_finished
+    and verdict == outcome.verdict
+    and (verdict == :failed) == test.fails_on(outcome.score)
+}
