@@ -66,8 +66,7 @@ pub fn Record.is_open(self) -> Bool { @code is some(code) and code.status is not
 
 // A test runs again and again, and one failure makes the whole trip a failure.
 pub fn Record.note(edit self, verdict: Verdict, now: Reading) {
-  claim is_same_trip(old self, self) and takes_snapshot(old self, self, now)
-  claim @this_trip == if old @this_trip == :failed { :failed } else { verdict }
+  claim has_noted(old self, self, verdict, now)
 
   if verdict is :failed and not @is_open() {
     @code = match @code {
@@ -77,6 +76,12 @@ pub fn Record.note(edit self, verdict: Verdict, now: Reading) {
   }
 
   if @this_trip != :failed { @this_trip = verdict }
+}
+
+pub spec fn has_noted(before: Record, after: Record, verdict: Verdict, now: Reading) -> Bool {
+  is_same_trip(before, after)
+    and takes_snapshot(before, after, now)
+    and after.this_trip == if before.this_trip == :failed { :failed } else { verdict }
 }
 
 // During a trip nothing is confirmed or healed, and no verdict is forgotten. All that can happen to

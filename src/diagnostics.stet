@@ -28,6 +28,8 @@ fn Diagnostics.suspended_by(self, test: SelfTest) -> SelfTest? {
 }
 
 pub fn Diagnostics.activity(self, test: SelfTest, now: Reading) -> Activity {
+  claim (result is :running) == @may_run(test, now)
+
   if @suspended_by(test) is some(other) { return :suspended(other) }
   if now.actuator is some(actuator) and actuator.upsets_combustion { return :paused(actuator) }
   if test.conditions_allow(now) { :running } else { :waiting }
@@ -46,7 +48,42 @@ pub spec fn Diagnostics.reads_suspect_sensor(self, test: SelfTest) -> Bool {
   }
 }
 
+pub spec fn Diagnostics.may_run(self, test: SelfTest, now: Reading) -> Bool {
+  test.has_conditions(now)
+    and actuators.leaves_mixture(now.actuator)
+    and not @reads_suspect_sensor(test)
+}
+
+// Whether a test ran for one tick exactly if it may, and its record got just that run's verdict. A
+// suspicion that arises on this very tick already stops it.
+pub spec fn has_had_turn(
+  test: SelfTest,
+  before: Diagnostics,
+  after: Diagnostics,
+  now: Reading,
+) -> Bool {
+  (old_record, record) = (before.record(test), after.record(test))
+  (old_monitor, monitor) = (before.monitor(test), after.monitor(test))
+  if not after.may_run(test, now) {
+    return record == old_record and monitor.latest == old_monitor.latest and monitor.ticks == 0
+  }
+
+  if record == old_record and self_tests.has_advanced(test, old_monitor, monitor, none) {
+    return true
+  }
+
+  outcome = monitor.latest else return false
+  self_tests.has_advanced(test, old_monitor, monitor, outcome.verdict)
+    and codes.has_noted(old_record, record, outcome.verdict, now)
+}
+
+pub spec fn is_one_tick_later(before: Diagnostics, after: Diagnostics, now: Reading) -> Bool {
+  every test: SelfTest { has_had_turn(test, before, after, now) }
+}
+
 pub fn Diagnostics.observe(edit self, now: Reading) {
+  claim is_one_tick_later(old self, self, now)
+
   // A test that may not run reaches no verdict, and loses the run that it had begun.
   claim every test: SelfTest {
     if (old self).reads_suspect_sensor(test) or not test.has_conditions(now) {
@@ -61,10 +98,27 @@ pub fn Diagnostics.observe(edit self, now: Reading) {
       and codes.takes_snapshot((old self).record(test), @record(test), now)
   }
 
-  for test in SelfTest.all { @run_test(test, now) }
+  for done, test in SelfTest.all {
+    invariant every other: SelfTest {
+      if Int(other) < done {
+        has_had_turn(other, old self, self, now)
+      } else {
+        is_untouched(other, old self, self)
+      }
+    }
+
+    @run_test(test, now)
+  }
+}
+
+spec fn is_untouched(test: SelfTest, before: Diagnostics, after: Diagnostics) -> Bool {
+  after.record(test) == before.record(test) and after.monitor(test) == before.monitor(test)
 }
 
 fn Diagnostics.run_test(edit self, test: SelfTest, now: Reading) {
+  claim has_had_turn(test, old self, self, now)
+  claim every other: SelfTest { other == test or is_untouched(other, old self, self) }
+
   if @activity(test, now) is not :running { return @monitors[Int(test)].abandon_run() }
   verdict = @monitors[Int(test)].advance(test, now) else return
   @records[Int(test)].note(verdict, now)
