@@ -3,7 +3,7 @@ import shared_state { SharedState }
 import ./actuators { Actuator }
 import ./codes { Policy }
 import ./computer { Computer }
-import ./diagnostics
+import ./diagnostics { Diagnostics }
 import ./engine { Engine, Fault }
 import ./reading { Reading }
 import ./refusal { Refusal }
@@ -15,6 +15,14 @@ pub shared port Workshop = SharedState<Car>
 pub type Car { pub readonly engine: Engine, pub readonly computer: Computer }
   // No test that could stall the engine is ever under way while the car moves.
   claim if @computer.could_stall_engine() { @engine.speed == 0 and @engine.target_speed == 0 }
+
+  // No verdict and no part of a run is carried over into the next trip.
+  claim if not @engine.is_running {
+    every test: SelfTest {
+      @computer.diagnostics.record(test).this_trip is none
+        and @computer.diagnostics.monitor(test).ticks == 0
+    }
+  }
 
   // Nothing that a student does, and no amount of time, brings a fault or repairs one.
   claim every method except [plant, repair] { identical(@engine.faults, old @engine.faults) }
@@ -96,13 +104,22 @@ pub fn Car.tick(edit self) {
   // The engine never stalls on the road.
   claim if old @engine.speed > 0 or @engine.speed > 0 { @engine.is_running }
 
-  // Time alone confirms and heals nothing. Only a stall can, since that ends the trip.
+  // Time alone confirms and heals nothing. Only a stall can, and it counts one trip, as STOP does.
   claim if @engine.is_running == old @engine.is_running {
-    every test: SelfTest {
-      @computer.diagnostics.record(test).history == (old @computer.diagnostics).record(test).history
-        and @computer.diagnostics.record(test).is_confirmed()
-          == (old @computer.diagnostics).record(test).is_confirmed()
-    }
+    diagnostics.is_same_trip(old @computer.diagnostics, @computer.diagnostics)
+  } else {
+    diagnostics.is_one_trip_later(old @computer.diagnostics, @computer.diagnostics)
+  }
+
+  claim if not old @engine.is_running {
+    not @engine.is_running
+      and diagnostics.has_same_records(old @computer.diagnostics, @computer.diagnostics)
+  }
+
+  // The self-tests go by what the engine's sensors say now.
+  claim if @engine.is_running {
+    now = @computer.reading_during(old @computer.actuator, @engine.sensors())
+    diagnostics.is_one_tick_later(old @computer.diagnostics, @computer.diagnostics, now)
   }
 
   was_running = @engine.is_running
@@ -115,5 +132,44 @@ pub fn Car.tick(edit self) {
 pub type WaitSeconds = Int where 1 <= it <= 600
 
 pub fn Car.wait(edit self, seconds: WaitSeconds) {
-  for _ in 0..seconds * ticks_per_second { @tick() }
+  // Skipping ahead is the same as letting that time pass.
+  claim identical(self, after_ticks(old self, seconds * 10))
+
+  // However long it is, it confirms and heals nothing, unless a stall ends the one trip.
+  claim counts_only_a_stall(old self, self)
+
+  // A car that was on the road still has its engine running.
+  claim if old @engine.speed > 0 or old @engine.target_speed > 0 { @engine.is_running }
+
+  for done in 0..seconds * ticks_per_second {
+    invariant identical(self, after_ticks(old self, done))
+    invariant counts_only_a_stall(old self, self)
+    invariant if not (old @computer).could_stall_engine() {
+      not @computer.could_stall_engine() and @engine.is_running == old @engine.is_running
+    }
+
+    @tick()
+  }
+}
+
+pub spec fn after_ticks(car: Car, ticks: Int) -> Car {
+  if ticks <= 0 { car } else { ticked(after_ticks(car, ticks - 1)) }
+}
+
+// A claim can't call a function that edits its argument.
+fn ticked(take car: Car) -> Car {
+  car.tick()
+  car
+}
+
+pub spec fn counts_only_a_stall(before: Car, after: Car) -> Bool {
+  (first, last) = (before.computer.diagnostics, after.computer.diagnostics)
+  if not before.engine.is_running {
+    return not after.engine.is_running and diagnostics.has_same_records(first, last)
+  }
+
+  if after.engine.is_running { return diagnostics.is_same_trip(first, last) }
+  any at_stall: Diagnostics {
+    diagnostics.is_same_trip(first, at_stall) and diagnostics.is_one_trip_later(at_stall, last)
+  }
 }

@@ -447,3 +447,19 @@ test "cutting a misfiring cylinder smooths the idle, and cutting another stalls 
   // The stall ended the trip.
   expect car.computer.diagnostics.record(:misfire_2).code?.trips == 1
 }
+
+test "a stall counts one trip, however long the wait goes on" {
+  var car = new_car()
+  car.plant(:misfire_1)
+  progress = [(Status.pending, 1), (:confirmed, 0), (:confirmed, 1), (:confirmed, 2), (:healed, 0)]
+  for trip, (status, trips) in progress {
+    if trip == 2 { car.repair(:misfire_1) }
+    car.start()
+    car.wait(5)
+    car.actuate(:fuel_pump)
+    car.wait(600)
+    expect car.stop() fails :not_running
+    code = car.computer.diagnostics.record(:misfire_1).code
+    expect code?.status == status and code?.trips == trips
+  }
+}

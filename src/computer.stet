@@ -61,7 +61,19 @@ pub fn Computer.reading(self, sensors: Sensors) -> Reading {
   }
 }
 
+// The reading that the self-tests saw on the last tick, when this actuator test was under way.
+pub spec fn Computer.reading_during(self, actuator: Actuator?, sensors: Sensors) -> Reading {
+  Computer { ..self, actuator }.reading(sensors)
+}
+
 pub fn Computer.tick(edit self, sensors: Sensors) {
+  claim diagnostics.is_one_tick_later(
+    old @diagnostics,
+    @diagnostics,
+    @reading_during(old @actuator, sensors),
+  )
+  claim if not sensors.is_running { diagnostics.has_same_records(old @diagnostics, @diagnostics) }
+
   @ticks += 1
   if @is_closed_loop(sensors) { @fuel.correct(sensors) } else { @fuel.pause() }
   @needs_fan = sensors.coolant >= if @needs_fan { fan_stops } else { fan_starts }

@@ -93,9 +93,9 @@ pub fn Diagnostics.observe(edit self, now: Reading) {
     }
   }
 
+  claim is_same_trip(old self, self)
   claim every test: SelfTest {
-    codes.is_same_trip((old self).record(test), @record(test))
-      and codes.takes_snapshot((old self).record(test), @record(test), now)
+    codes.takes_snapshot((old self).record(test), @record(test), now)
   }
 
   for done, test in SelfTest.all {
@@ -124,6 +124,15 @@ fn Diagnostics.run_test(edit self, test: SelfTest, now: Reading) {
   @records[Int(test)].note(verdict, now)
 }
 
+// Whether no trip has been counted, and nothing confirmed, healed or dropped.
+pub spec fn is_same_trip(before: Diagnostics, after: Diagnostics) -> Bool {
+  every test: SelfTest { codes.is_same_trip(before.record(test), after.record(test)) }
+}
+
+pub spec fn has_same_records(before: Diagnostics, after: Diagnostics) -> Bool {
+  every test: SelfTest { after.record(test) == before.record(test) }
+}
+
 // Whether exactly one trip has been counted, for the tests that it qualified for.
 pub spec fn is_one_trip_later(before: Diagnostics, after: Diagnostics) -> Bool {
   every test: SelfTest {
@@ -137,6 +146,9 @@ pub spec fn is_one_trip_later(before: Diagnostics, after: Diagnostics) -> Bool {
 
 pub fn Diagnostics.end_trip(edit self) {
   claim is_one_trip_later(old self, self)
+  claim every test: SelfTest {
+    @monitor(test).ticks == 0 and @monitor(test).latest == (old self).monitor(test).latest
+  }
 
   for edit monitor in @monitors { monitor.abandon_run() }
 
