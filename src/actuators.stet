@@ -25,6 +25,11 @@ const enrichment = 250  // In tenths of a percent.
 pub fn Actuator.override(self, normal: Outputs) -> Outputs {
   require normal.extra_fuel + enrichment <= 1_000
 
+  // The tests that are marked as able to stall the engine are just those that take fuel away.
+  claim if not normal.is_pump_cut and normal.cut_injector is none {
+    @could_stall == (result.is_pump_cut or result.cut_injector is not none)
+  }
+
   match self {
     :fan => Outputs { ..normal, is_fan_on: true }
     :lamp => Outputs { ..normal, is_lamp_on: true }

@@ -78,26 +78,25 @@ pub fn Car.actuate(edit self, actuator: Actuator) {
 pub fn Car.release(edit self) { @computer.release() }
 
 pub fn Car.clear_codes(edit self) {
-  // Every self-test is marked as not yet run, and has no code and no trips to its name.
-  claim every test: SelfTest {
-    monitor = @computer.diagnostics.monitor(test)
-    record = @computer.diagnostics.record(test)
+  claim is_cleared(old self, self)
+
+  @computer.clear_codes()
+}
+
+// The engine, faults and all, is just as it was. Every self-test is marked as not yet run, has no
+// code and no trips to its name, and needs as many trips as it did before.
+pub spec fn is_cleared(before: Car, after: Car) -> Bool {
+  if not identical(after.engine, before.engine) { return false }
+  every test: SelfTest {
+    monitor = after.computer.diagnostics.monitor(test)
+    record = after.computer.diagnostics.record(test)
     monitor.latest is none
       and monitor.ticks == 0
       and record.code is none
       and record.this_trip is none
       and record.history.size == 0
+      and record.policy == before.computer.diagnostics.record(test).policy
   }
-
-  // A fault takes as many trips to confirm or heal as it did before.
-  claim every test: SelfTest {
-    @computer.diagnostics.record(test).policy == (old @computer.diagnostics).record(test).policy
-  }
-
-  // The engine, faults and all, is just as it was.
-  claim identical(@engine, old @engine)
-
-  @computer.clear_codes()
 }
 
 pub fn Car.tick(edit self) {

@@ -38,6 +38,8 @@ fn follow_real_time() {
 }
 
 fn serve_people(address: net.Address, tokens: config.Tokens, is_stepped: Bool) {
+  claim never uses Car.new  // A new car would have lost its faults and its codes.
+
   has_listened = listener.serve(
     address.host,
     address.port,
@@ -51,6 +53,8 @@ fn serve_people(address: net.Address, tokens: config.Tokens, is_stepped: Bool) {
 }
 
 fn serve_scan_tools(address: net.Address) {
+  claim never uses Car.new
+
   has_listened = listener.serve(
     address.host,
     address.port,

@@ -1,6 +1,6 @@
 // Answers the standard OBD-II requests (SAE J1979) that an ordinary scan tool makes.
 import codec
-import ./car { Car }
+import ./car { Car, is_cleared }
 import ./codes { Status }
 import ./fuel { Trim }
 import ./reading { Reading }
@@ -12,6 +12,9 @@ pub type Message = List<u8>
 
 // A request that the computer doesn't support gets no messages.
 pub fn answer(edit car: Car, request: [u8]) -> List<Message> {
+  // Service 04 clears the codes, and no other request changes anything.
+  claim if request is [0x04] { is_cleared(old car, car) } else { identical(car, old car) }
+
   match request {
     [0x01, pid] => [concat([[0x41, pid], live_value(car, pid) else return []])]
     [0x02, pid, frame] => [

@@ -4,7 +4,8 @@ import shared_state
 import tasks
 import server/config
 import server/listener
-import ./car { Car, Workshop }
+import ./car { after_ticks, Car, is_cleared, Workshop }
+import ./diagnostics
 import ./instructor { Instructor }
 import ./protocol { Action }
 import ./refusal { Refusal }
@@ -60,6 +61,20 @@ fn respond(
 }
 
 fn act(edit car: Car, action: Action) {
+  claim identical(car.engine.faults, old car.engine.faults)
+  claim if fails { identical(car, old car) }
+
+  // This is all that a student's command does to the codes.
+  claim if succeeds {
+    (before, after) = (old car.computer.diagnostics, car.computer.diagnostics)
+    match action {
+      :stop => diagnostics.is_one_trip_later(before, after)
+      :wait(seconds) => identical(car, after_ticks(old car, seconds * 10))
+      :clear_codes => is_cleared(old car, car)
+      else => identical(after, before)
+    }
+  }
+
   match action {
     :start => car.start()
     :stop => car.stop()
