@@ -43,6 +43,11 @@ pub fn Car.new(policy: Policy) -> Car {
 
 pub fn Car.reading(self) -> Reading { @computer.reading(@engine.sensors()) }
 
+// Two such cars may have different faults.
+pub spec fn looks_the_same(a: Car, b: Car) -> Bool {
+  identical(a.computer, b.computer) and a.engine.sensors() == b.engine.sensors()
+}
+
 pub fn Car.plant(edit self, fault: Fault) { @engine.plant(fault) }
 pub fn Car.repair(edit self, fault: Fault) { @engine.repair(fault) }
 

@@ -1,6 +1,8 @@
 // These tests run the real main on a simulated network and clock.
 import tasks
 import server/scenarios { checkpoint, connect_to, send_sigterm, wait, write_bytes }
+import ./actuators { Actuator }
+import ./engine { Fault }
 
 const token = "an-Instructors-token"
 
@@ -114,6 +116,31 @@ test "only the instructor can plant, repair or list faults" with scenarios {
     expect ask("pat", "FAULTS") == "air_leak\nmisfire_2\nOK\n"
     run("pat", ["REPAIR air_leak", "REPAIR lazy_sensor"])
     expect ask("pat", "FAULTS") == "misfire_2\nOK\n"
+  })
+}
+
+// What a student and a scan tool are told, without starting the engine or letting time pass.
+fn replies_at_rest() -> List<Text> {
+  var lines: List<Text> = [
+    "LIVE", "TESTS", "CODES", "HELP", "FAULTS", "STOP", "DRIVE 50", "REV 900", "CLEAR", "PLANT",
+  ]
+  for fault in Fault.all { lines += ["PLANT {fault.name}", "REPAIR {fault.name}"] }
+  for actuator in Actuator.all { lines += ["ACTUATE {actuator.name}", "RELEASE"] }
+
+  var requests: List<Text> = ["03", "04", "07"]
+  for pid in 0..=32 { requests += ["01{pid.hex(2)}", "02{pid.hex(2)}00"] }
+  lines.map(line => ask("ann", line)) + requests.map(request => scan(request))
+}
+
+test "until the engine runs, no reply to a student depends on what's planted" with scenarios {
+  with_scan_tool(() => {
+    healthy = replies_at_rest()
+    expect healthy.all(reply => not reply.is_empty())
+    run("pat", ["INSTRUCTOR {token}"])
+    for fault in Fault.all {
+      run("pat", ["PLANT {fault.name}"])
+      expect replies_at_rest() == healthy
+    }
   })
 }
 

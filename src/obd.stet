@@ -1,7 +1,8 @@
 // Answers the standard OBD-II requests (SAE J1979) that an ordinary scan tool makes.
 import codec
-import ./car { Car, is_cleared }
+import ./car { Car, is_cleared, looks_the_same }
 import ./codes { Status }
+import ./diagnostics { Diagnostics }
 import ./fuel { Trim }
 import ./reading { Reading }
 import ./self_tests { SelfTest }
@@ -15,19 +16,31 @@ pub fn answer(edit car: Car, request: [u8]) -> List<Message> {
   // Service 04 clears the codes, and no other request changes anything.
   claim if request is [0x04] { is_cleared(old car, car) } else { identical(car, old car) }
 
+  diagnostics = car.computer.diagnostics
   match request {
-    [0x01, pid] => [concat([[0x41, pid], live_value(car, pid) else return []])]
-    [0x02, pid, frame] => [
-      concat([[0x42, pid, frame], frozen_value(car, pid, frame) else return []]),
+    [0x01, pid] => [
+      concat([[0x41, pid], live_value(diagnostics, car.reading(), pid) else return []]),
     ]
-    [0x03] => code_messages(car, 0x43, :confirmed)
+    [0x02, pid, frame] => [
+      concat([[0x42, pid, frame], frozen_value(diagnostics, pid, frame) else return []]),
+    ]
+    [0x03] => code_messages(diagnostics, 0x43, :confirmed)
     [0x04] => {
       car.clear_codes()
       [[0x44]]
     }
-    [0x07] => code_messages(car, 0x47, :pending)
+    [0x07] => code_messages(diagnostics, 0x47, :pending)
     else => []
   }
+}
+
+// Only for its proof, that a scan tool learns of a fault only from the sensors and the computer.
+pub fn hides_faults(take a: Car, take b: Car, request: [u8]) -> Bool {
+  proved require looks_the_same(a, b)
+
+  claim result
+
+  answer(edit a, request) == answer(edit b, request)
 }
 
 // ## Values
@@ -69,22 +82,22 @@ fn supported(other_pids: [u8]) -> List<u8> {
   copy bits.be_bytes()[..]
 }
 
-fn live_value(car: Car, pid: u8) -> List<u8>? {
+fn live_value(diagnostics: Diagnostics, now: Reading, pid: u8) -> List<u8>? {
   match pid {
     0x00 => supported([0x01, 0x13, 0x1c])
-    0x01 => readiness(car)
+    0x01 => readiness(diagnostics, now)
     0x13 => [0x01]  // There's one oxygen sensor.
     0x1c => [0x01]  // The standard is OBD-II.
-    else => value(car.reading(), pid)
+    else => value(now, pid)
   }
 }
 
 // The lamp, the number of confirmed codes, and for each kind of self-test a bit that says that it
 // exists and a bit that says that it has not yet run.
-fn readiness(car: Car) -> List<u8> {
+fn readiness(diagnostics: Diagnostics, now: Reading) -> List<u8> {
   var continuous: u8 = 0x03, occasional: u8 = 0
   for test in SelfTest.all {
-    if car.computer.diagnostics.monitor(test).latest is not none { continue }
+    if diagnostics.monitor(test).latest is not none { continue }
     match test.method {
       :misfire(_) => continuous |= 0x10
       :fuel_trim => continuous |= 0x20
@@ -92,16 +105,16 @@ fn readiness(car: Car) -> List<u8> {
     }
   }
 
-  lamp: u8 = if car.reading().is_lamp_on { 0x80 } else { 0 }
-  [lamp | u8(tests_with(car, :confirmed).size), continuous, 0x20, occasional]
+  lamp: u8 = if now.is_lamp_on { 0x80 } else { 0 }
+  [lamp | u8(tests_with(diagnostics, :confirmed).size), continuous, 0x20, occasional]
 }
 
 // ## Codes
 
 // There's a freeze frame for each pending or confirmed code, and the oldest is number 0.
-fn frozen_value(car: Car, pid: u8, frame: u8) -> List<u8>? {
+fn frozen_value(diagnostics: Diagnostics, pid: u8, frame: u8) -> List<u8>? {
   frames = SelfTest.all.filter_map(test => {
-    record = car.computer.diagnostics.record(test)
+    record = diagnostics.record(test)
     if record.is_open() { (test, (try record.code).first_seen) } else { none }
   })
 
@@ -113,8 +126,8 @@ fn frozen_value(car: Car, pid: u8, frame: u8) -> List<u8>? {
   if pid == 0x02 { code_bytes(test) } else { value(reading, pid) }
 }
 
-fn tests_with(car: Car, status: Status) -> List<SelfTest> {
-  SelfTest.all.filter(test => car.computer.diagnostics.record(test).code?.status == status)
+fn tests_with(diagnostics: Diagnostics, status: Status) -> List<SelfTest> {
+  SelfTest.all.filter(test => diagnostics.record(test).code?.status == status)
 }
 
 // A powertrain code's four digits are sent as if they were hexadecimal.
@@ -123,8 +136,8 @@ fn code_bytes(test: SelfTest) -> List<u8> {
 }
 
 // Each message has room for three codes, and is filled out with zeros.
-fn code_messages(car: Car, header: u8, status: Status) -> List<Message> {
-  tests = tests_with(car, status)
+fn code_messages(diagnostics: Diagnostics, header: u8, status: Status) -> List<Message> {
+  tests = tests_with(diagnostics, status)
   if tests.is_empty() { return [code_message(header, [])] }
   tests.chunks(3).map(three => code_message(header, three))
 }

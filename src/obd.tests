@@ -37,8 +37,8 @@ test "a PID is answered exactly when it's listed as supported" {
   car.plant(:misfire_1)
   car.wait(5)
   for pid in 1..=255 {
-    live = live_value(car, 0)?.be32(0) else panic("no list")
-    frozen = frozen_value(car, 0, 0)?.be32(0) else panic("no list")
+    live = live_value(car.computer.diagnostics, car.reading(), 0)?.be32(0) else panic("no list")
+    frozen = frozen_value(car.computer.diagnostics, 0, 0)?.be32(0) else panic("no list")
     expect (car.ask("01{pid.hex(2)}") != "") == (pid <= 32 and (live >> (32 - pid)) % 2 == 1)
     expect (car.ask("02{pid.hex(2)}00") != "") == (pid <= 32 and (frozen >> (32 - pid)) % 2 == 1)
   }

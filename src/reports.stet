@@ -1,5 +1,5 @@
 // Words the answers to queries.
-import ./car { Car }
+import ./car { Car, looks_the_same }
 import ./codes { Record }
 import ./fuel { Trim }
 import ./protocol { Query }
@@ -13,6 +13,13 @@ pub fn answer(car: Car, query: Query) -> List<Text> {
     :tests => SelfTest.all.map(test => test_line(car, test))
     :codes => SelfTest.all.flat_map(test => code_lines(test, car.computer.diagnostics.record(test)))
   }
+}
+
+// A student learns of a fault only from the sensors, and from what the computer has made of them.
+pub proof fn hides_faults(a: Car, b: Car, query: Query) {
+  require looks_the_same(a, b)
+
+  claim answer(a, query) == answer(b, query)
 }
 
 fn test_line(car: Car, test: SelfTest) -> Text {

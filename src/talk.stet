@@ -6,6 +6,7 @@ import server/config
 import server/listener
 import ./car { after_ticks, Car, is_cleared, Workshop }
 import ./diagnostics
+import ./engine { Fault }
 import ./instructor { Instructor }
 import ./protocol { Action }
 import ./refusal { Refusal }
@@ -85,6 +86,20 @@ fn act(edit car: Car, action: Action) {
     :actuate(actuator) => car.actuate(actuator)
     :release => car.release()
   }
+}
+
+// Only for its proof, that whether and why a command is refused doesn't give a fault away.
+pub fn hides_faults(car: Car, fault: Fault, action: Action) -> Bool fails nothing {
+  claim result
+
+  var faulty = copy car
+  faulty.plant(fault)
+  refusal_of(car, action) == refusal_of(faulty, action)
+}
+
+fn refusal_of(take car: Car, action: Action) -> Refusal? {
+  act(edit car, action) catch refusal { return refusal }
+  none
 }
 
 fn accept(lines: [Text]) -> Reply {
