@@ -147,6 +147,8 @@ pub fn Car.wait(edit self, seconds: WaitSeconds) {
 
   for done in 0..seconds * ticks_per_second {
     invariant identical(self, after_ticks(old self, done))
+
+    // Time never restarts the engine, so a wait has one stall at most.
     invariant counts_only_a_stall(old self, self)
     invariant if not (old @computer).could_stall_engine() {
       not @computer.could_stall_engine() and @engine.is_running == old @engine.is_running

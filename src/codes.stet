@@ -62,7 +62,11 @@ pub fn Record.new(policy: Policy) -> Record { Record { policy } }
 pub fn Record.is_confirmed(self) -> Bool { @code?.status == :confirmed }
 
 // Whether there's a fault, or the suspicion of one.
-pub fn Record.is_open(self) -> Bool { @code is some(code) and code.status is not :healed }
+pub fn Record.is_open(self) -> Bool {
+  claim result == (@code?.status == :pending or @code?.status == :confirmed)
+
+  @code is some(code) and code.status is not :healed
+}
 
 // A test runs again and again, and one failure makes the whole trip a failure.
 pub fn Record.note(edit self, verdict: Verdict, now: Reading) {
