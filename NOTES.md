@@ -10,6 +10,9 @@
   the process. Each start of the server is a new lesson, with a cold and healthy car.
 - **What is "the set number" of trips?** It's set when the server starts. Unless it's given, two
   trips confirm a fault and three heal it, as in most real cars.
+- **May a code heal if its fault is planted again late in the last passing trip?** Here it does, if
+  the test has passed on that trip and doesn't fail before the end, since the computer knows only
+  what its sensors tell it.
 
 ## Rules that must always hold
 1. A fault is confirmed only after the set number of qualifying trips in a row have failed its
@@ -34,6 +37,7 @@
 - A pending or confirmed code suspends the tests that depend on it, even after the repair, until
   it's dropped, healed or cleared.
 - A self-test repeats for as long as its conditions hold, and starts again if they're interrupted.
+- A run's score is its average in whole units, with any fraction dropped, so trims of 20.9% score 20.
 - The fuel test passes only if, after the run's first second, trims within its limit turned the
   mixture from lean to rich. A run with a low score that never did has no verdict, and starts again.
 - Codes can be cleared at any time. The trip that's under way then counts only what comes after.

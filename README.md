@@ -85,23 +85,38 @@ Driving and actuator tests need the first port. It hasn't been tried with a comm
 
 - When a trip ends, a fault is confirmed exactly if the set number of qualifying trips in a row have
   failed, and a confirmed one is healed exactly if the set number have passed. A trip that doesn't
-  qualify leaves the code as it was. `STOP` counts one trip, and until a trip ends, time confirms
-  and heals nothing.
-- Clearing marks every self-test as not yet run, erases every code and leaves the engine as it was.
+  qualify leaves the code as it was. Nothing changes the set numbers once the car is made.
+- Only a code that was once confirmed is ever healed, and only clearing erases such a code. Any
+  other pending code is dropped exactly when a qualifying trip passes, or the codes are cleared.
+- `STOP` counts exactly one trip, and so does a stall. Until a trip ends, time confirms, heals and
+  drops nothing, and `WAIT` does just what that much time would. No verdict or unfinished run counts
+  toward the next trip.
+- Clearing, from either port, marks every self-test as not yet run, erases every code and leaves the
+  engine as it was. No other request from a scan tool changes the car, and nor does a student's
+  command that the car refuses.
 - Nothing but `PLANT` and `REPAIR` changes the faults, and only the instructor's commands use those.
-- An actuator test is refused exactly when it could stall the engine and the car is moving or about
-  to. No such test is ever under way while the car moves, and the engine never stalls on the road.
-- A self-test reaches no verdict while its sensor is suspect, or while the check of its driving
-  conditions says no.
+- An actuator test is refused exactly when it cuts the pump or an injector and the car is moving or
+  about to. No such test is ever under way while the car moves, and the engine never stalls on the
+  road.
+- A self-test runs exactly while the sensors show the conditions in the table, no code suspends it
+  and no actuator test upsets the mixture. It has a verdict only after an unbroken run of the table's
+  length, and fails exactly if its score is beyond the table's limit. Every finished run of a misfire
+  or sensor test has a verdict.
 - A code's snapshot is the reading on which its test first failed, and stays the same for as long as
-  the code is kept. That this matches what `LIVE` showed at the time is only tested.
+  the code is kept.
+- `LIVE`, `TESTS`, `CODES` and a scan tool's answers depend on the planted faults only through the
+  sensors and the computer's own state. Planting a fault doesn't change whether or why the car
+  refuses the next command.
+
+These proofs start from a request that has been parsed, and say nothing of how long a reply takes.
 
 ## What's only tested
 
-- That the driving conditions and limits are those in the table, and that a test does run when they
-  are met.
-- That each planted fault is found and nothing else is blamed, over random lessons too.
-- The engine's behavior and the fuel correction, that a stall ends the trip, and when a pending code
-  is dropped.
-- Both protocols: that each command reaches the right rule, that the replies show the right values,
-  signing in, and that students can't list the faults.
+- How a run's score is measured, and which finished runs of the fuel test have a verdict.
+- That every mix of planted faults is found and nothing else is blamed, and that no code heals on a
+  trip that had its fault planted throughout. Random lessons try these too.
+- The engine's behavior, its sensors, the fuel correction and the lamp.
+- That the options set the numbers of trips, and that the car follows real time.
+- Both protocols: that each line is parsed and reaches the right rule, that the replies show the
+  right values, that a snapshot matches what `LIVE` showed, signing in, and that students can't list
+  the faults or learn them from any other reply while the car is at rest with its engine off.
