@@ -119,4 +119,4 @@ These proofs start from a request that has been parsed, and say nothing of how l
 - That the options set the numbers of trips, and that the car follows real time.
 - Both protocols: that each line is parsed and reaches the right rule, that the replies show the
   right values, that a snapshot matches what `LIVE` showed, signing in, and that students can't list
-  the faults or learn them from any other reply while the car is at rest with its engine off.
+  the faults or learn them from any other reply before the engine has run.
