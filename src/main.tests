@@ -300,6 +300,20 @@ test "a scan tool clears the same codes that a student sees" with scenarios {
   })
 }
 
+test "a garbled line from a scan tool closes the connection, and clears nothing" with scenarios {
+  with_scan_tool(() => {
+    // From here on, anything that's mistaken for a blank line would clear the codes again.
+    expect scan("04") == "04\r44\r\r>"
+    run("pat", ["INSTRUCTOR {token}", "PLANT misfire_3", "START", "WAIT 5"])
+
+    // In the second, a student has gone back to change 04 to 03.
+    line = each("04?", "04\u{8}3", "0é4", "привет")
+    reply = write_bytes("tool", "{line}\r", 1s)
+    expect ask("ann", "CODES").starts_with("P0303")
+    expect reply.bytes().ends_with("\r?\r") and reply.is_closed()
+  })
+}
+
 // ## Settings
 
 test "the server won't start with a number of trips below one" with scenarios {
