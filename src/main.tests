@@ -314,6 +314,40 @@ test "a garbled line from a scan tool closes the connection, and clears nothing"
   })
 }
 
+// Whether sending these bytes on the connection clears a code, with its misfire still planted.
+fn clears_codes(connection: Str, bytes: [u8]) -> Bool {
+  run("pat", ["WAIT 5"])
+  _ = write_bytes(connection, bytes, 1s)
+  ask("pat", "CODES") == "OK\n"
+}
+
+test "on either port, a stray byte in a command stops it from running, unless it's blank"
+    with scenarios {
+  with_scan_tool(() => {
+    run("pat", ["INSTRUCTOR {token}", "PLANT misfire_3", "START"])
+    for number in 0..=255 {
+      stray = u8(number)
+      if stray != '\n' {
+        is_space = " \t\r\u{c}".bytes.has(stray)
+        expect clears_codes("ann", concat([[stray], "CLEAR\n"])) == is_space
+        expect clears_codes("ann", concat(["CLEAR", [stray], "\n"])) == is_space
+      }
+
+      if stray != '\r' {
+        is_blank = " \t\n\u{0}".bytes.has(stray)
+        is_count = "0123456789abcdefABCDEF".bytes.has(stray)  // Of the messages to wait for.
+        expect clears_codes("tool", concat(["04", [stray], "\r"])) == (is_blank or is_count)
+        expect clears_codes("tool", concat(["0", [stray], "4\r"])) == (is_blank or stray == '4')
+        expect clears_codes("tool", concat([[stray], "04\r"])) == is_blank
+
+        // Only a blank line repeats a command.
+        expect clears_codes("tool", "04\r")
+        expect clears_codes("tool", [stray, '\r']) == is_blank
+      }
+    }
+  })
+}
+
 // ## Settings
 
 test "the server won't start with a number of trips below one" with scenarios {
