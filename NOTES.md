@@ -54,7 +54,9 @@
 - Several faults can be planted at once. Planting one twice, or repairing one that isn't there, does
   nothing.
 - Commands and names can be in either case, but a token has to match exactly. The text port ignores
-  blank lines, and on the scan tools' port one repeats the last command.
+  blank lines, and on the scan tools' port one repeats the last command, unless that was a reset.
+- The scan tools' port ignores spaces, tabs, line feeds and NULs, and no other byte. An unknown `AT`,
+  `ST` or `VT` command, a lone digit or a line of DELs gets `?` and keeps the connection.
 - A connection is closed after a line that isn't a command, a wrong token, an hour of silence, or a
   line of over 1,024 bytes (256 from a scan tool).
 - A scan tool gets one freeze frame for each pending or confirmed code, with the oldest as frame 0.

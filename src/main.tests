@@ -314,6 +314,14 @@ test "a garbled line from a scan tool closes the connection, and clears nothing"
   })
 }
 
+test "a scan tool that probes for a prompt gets one, and repeats nothing" with scenarios {
+  with_scan_tool(() => {
+    expect scan("ATE0") == "ATE0\rOK\r\r>" and scan("04") == "44\r\r>"
+    expect scan("\u{7f}\u{7f}") == "?\r\r>"
+    expect scan("010D") == "41 0D 00\r\r>"
+  })
+}
+
 // Whether sending these bytes on the connection clears a code, with its misfire still planted.
 fn clears_codes(connection: Str, bytes: [u8]) -> Bool {
   run("pat", ["WAIT 5"])

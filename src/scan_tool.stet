@@ -9,6 +9,7 @@ import ./car { Workshop }
 import ./obd { Message }
 
 const max_line_size = 256
+const padding = ascii_set("\t\n\u{0}")  // Terminals send the last two after a carriage return.
 const identity = "ELM327 v1.5"
 const message_header: [u8] = [0x48, 0x6b, 0x10]  // A reply to the tester, from the engine computer.
 
@@ -24,7 +25,7 @@ pub fn handle_connection(edit connection: listener.Connection) {
   var adapter = Adapter {}
   loop {
     connection.mark_idle()
-    line = connection.read_until('\r', max_line_size).filter(byte => byte is ' '..='~')
+    line = connection.read_until('\r', max_line_size).filter(byte => not padding.has(byte))
     if adapter.echoes { connection.send(concat([line, adapter.line_end()])) }
 
     // The client may be speaking another protocol, so its later lines mustn't run as commands.
@@ -44,18 +45,27 @@ fn Adapter.line_end(self) -> Text {
 // Returns none if the line isn't meant for an adapter at all.
 fn Adapter.respond(edit self, line: Str) -> List<Text>? {
   // An empty line repeats the last command.
-  command = if line.is_blank() { copy @last_command } else { line.replace(" ", "").upper_ascii() }
+  typed = line.replace(" ", "").upper_ascii()
+  command = if typed.is_empty() { copy @last_command } else { typed }
   @last_command = command
   if command.strip_prefix("AT") is some(setting) { return [@configure(setting)] }
 
   // Other makes' commands.
   if command.starts_with("ST") or command.starts_with("VT") { return ["?"] }
 
-  // An odd digit at the end says how many messages to wait for, and here there's no waiting.
-  request = try codec.from_hex(command.first_bytes(command.size - command.size % 2))
+  // Some tools begin with a line of DELs, to get a prompt without repeating a command.
+  if command.bytes.all(byte => byte == 0x7f) { return ["?"] }
+
+  request = try parse_request(command)
   if request.is_empty() { return ["?"] }
   messages = shared_state.change(Workshop, (car, _) => obd.answer(edit car, request))
   if messages.is_empty() { ["NO DATA"] } else { messages.map(message => @show(message)) }
+}
+
+// An odd digit at the end says how many messages to wait for, and here there's no waiting.
+fn parse_request(digits: Str) -> List<u8>? {
+  if digits.bytes.any(byte => byte.to_digit(16) is none) { return none }
+  codec.from_hex(digits.first_bytes(digits.size - digits.size % 2))
 }
 
 // Settings for the bus's protocol, timing and addresses, which make no difference here.
