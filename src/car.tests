@@ -336,6 +336,25 @@ test "a repaired leak passes its first run, even with a lazy sensor" {
   expect car.codes() == [(:fuel_system, :healed)]
 }
 
+test "a run whose trims average just over 21% fails" {
+  var car = Car(Policy { confirm_trips: 1, heal_trips: 1 })
+  car.plant(:air_leak)
+  car.start()
+  car.wait(240)
+  car.repair(:air_leak)
+  car.wait(20)
+  car.stop()
+
+  // The leak comes back one second into the trip's only run, whose trims then average 21.08%.
+  car.start()
+  car.hold_rpm(999, 1)
+  car.plant(:air_leak)
+  car.wait(19)
+  car.stop()
+  expect car.codes() == [(:fuel_system, :confirmed)]
+  expect car.computer.diagnostics.monitor(:fuel_system).latest?.score == 21
+}
+
 // ## Suspect sensors
 
 test "misfires aren't mistaken for a lean mixture or a lazy sensor" {
