@@ -70,14 +70,14 @@ pub fn SelfTest.conditions_allow(self, now: Reading) -> Bool {
   }
 }
 
-const max_measurement = 10_000
+const max_measurement = 100_000
 
-// One tick's measurement, in the procedure's unit.
+// One tick's measurement, in tenths of the procedure's unit, so that nothing is rounded yet.
 fn SelfTest.measure(self, now: Reading) -> Int {
   match @method {
-    :misfire(cylinder) => if now.sensors.missed[cylinder] { 100 } else { 0 }
-    :sensor_response => now.sensors.oxygen_change * ticks_per_second
-    :fuel_trim => (now.short_trim + now.long_trim) / 10
+    :misfire(cylinder) => if now.sensors.missed[cylinder] { 1_000 } else { 0 }
+    :sensor_response => 10 * now.sensors.oxygen_change * ticks_per_second
+    :fuel_trim => now.short_trim + now.long_trim
   }
 }
 
@@ -126,13 +126,13 @@ pub fn Monitor.advance(edit self, test: SelfTest, now: Reading) -> Verdict? {
   @ticks += 1
   @total += measurement
   if test.method is :fuel_trim and @ticks > stale_exhaust_ticks {
-    trims = procedure.limit.judge(measurement)
+    trims = procedure.limit.judge(measurement / 10)
     @mixture = next_mixture(@mixture, fuel.reads_rich(now.sensors), trims)
   }
 
   if @ticks < procedure.seconds * ticks_per_second { return none }
 
-  score = @total / @ticks
+  score = @total / (10 * @ticks)
   verdict = procedure.limit.judge(score)
   if test.method is :fuel_trim and verdict is :passed and @mixture is not :corrected {
     self = Monitor { latest: @latest }
