@@ -153,6 +153,16 @@ test "a wrong token closes the connection" with scenarios {
   })
 }
 
+test "an instructor whose token is a phrase can sign in" with scenarios {
+  settings: List<Str> = ["INSTRUCTORS=pat:a phrase of  five words", "--listen", "127.0.0.1:8090"]
+  scenarios.run(main, settings: settings, () => {
+    run("pat", ["INSTRUCTOR a phrase of  five words\r", "FAULTS"])
+    for guess in ["a", "a phrase of five words", "a phrase of  five words more"] {
+      expect ask("ann", "INSTRUCTOR {guess}").starts_with("ERR wrong_token")
+    }
+  })
+}
+
 // ## Diagnosis
 
 test "TESTS shows each result, and what a waiting test needs" with scenarios {
