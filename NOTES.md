@@ -53,8 +53,10 @@
   trim is learned separately for idle and for load.
 - Several faults can be planted at once. Planting one twice, or repairing one that isn't there, does
   nothing.
-- Commands and names can be in either case, but a token has to match exactly. The text port ignores
-  blank lines, and on the scan tools' port one repeats the last command, unless that was a reset.
+- Commands and names can be in either case. A token is the rest of its line, and has to match
+  exactly, including any spaces inside it.
+- The text port ignores blank lines, and on the scan tools' port one repeats the last command,
+  unless that was a reset.
 - The scan tools' port ignores spaces, tabs, line feeds and NULs, and no other byte. An unknown `AT`,
   `ST` or `VT` command, a lone digit or a line of DELs gets `?` and keeps the connection.
 - A connection is closed after a line that isn't a command, a wrong token, an hour of silence, or a

@@ -44,14 +44,14 @@ pub type Query = live | tests | codes
 pub type Order = plant(Fault) | repair(Fault) | list_faults
 
 pub fn parse(line: [u8]) -> Request fails Refusal {
-  words = (line.utf8() else fail Refusal.unknown).words().list()
-  first = words.first() else fail Refusal.unknown
+  text = (line.utf8() else fail Refusal.unknown).trim()
+  first = text.words().first() else fail Refusal.unknown
   verb = Verb.from_name(first.lower_ascii()) else fail Refusal.unknown
-  parse_arguments(verb, words[1..]) else fail Refusal.usage
+  parse_arguments(verb, text.trim_prefix(first).trim()) else fail Refusal.usage
 }
 
-fn parse_arguments(verb: Verb, arguments: [Str]) -> Request? {
-  match (verb, arguments) {
+fn parse_arguments(verb: Verb, arguments: Str) -> Request? {
+  match (verb, arguments.words().list()) {
     (:start, []) => :action(:start)
     (:stop, []) => :action(:stop)
     (:drive, [speed]) => :action(:drive(try Speed.of(try speed.parse_digits(10))))
@@ -63,7 +63,7 @@ fn parse_arguments(verb: Verb, arguments: [Str]) -> Request? {
     (:clear, []) => :action(:clear_codes)
     (:actuate, [name]) => :action(:actuate(try Actuator.from_name(name.lower_ascii())))
     (:release, []) => :action(:release)
-    (:instructor, [token]) => :sign_in(token)
+    (:instructor, [_, ..]) => :sign_in(arguments)  // A token may have spaces in it.
     (:plant, [fault]) => :order(:plant(try Fault.from_name(fault.lower_ascii())))
     (:repair, [fault]) => :order(:repair(try Fault.from_name(fault.lower_ascii())))
     (:faults, []) => :order(:list_faults)
