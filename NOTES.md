@@ -10,9 +10,21 @@
   the process. Each start of the server is a new lesson, with a cold and healthy car.
 - **What is "the set number" of trips?** It's set when the server starts. Unless it's given, two
   trips confirm a fault and three heal it, as in most real cars.
-- **May a code heal if its fault is planted again late in the last passing trip?** Here it does, if
-  the test has passed on that trip and doesn't fail before the end, since the computer knows only
-  what its sensors tell it.
+- **May a code heal if its fault is planted again during the last passing trip?** Here it does, if
+  the test passes on that trip and doesn't fail before the end, since the computer knows only what
+  its sensors tell it. A leak planted two seconds into a run of the fuel test can be enough. The
+  alternative is to leave out any trip on which a fault was planted, which would give it away.
+- **Should trims that average 20.1% to 20.9% fail the fuel test?** Here they score 20 and pass. A
+  leak that's there for the whole run needs 25% or more, so this matters only to one that's planted
+  or repaired partway through. The alternative is to show and judge the score in tenths.
+- **Should the adapter refuse a scan tool that insists on another bus?** Here `ATSP6` (CAN) gets
+  `OK`, and the answers are still those of ISO 9141-2, so such a tool could misread the codes. A real
+  adapter would fail to connect. Leave the tool's protocol on automatic.
+- **Should a freeze frame be given to a tool that leaves out the frame's number?** Here `020C` gets
+  `NO DATA`, since the standard asks for `020C00`. The alternative is to assume frame 0.
+- **Should a short instructor's token be refused?** Here one under 16 bytes only gets a warning.
+  Guesses from a private network, such as a classroom's, aren't slowed, so a student's script could
+  find a PIN in seconds. The README's token is too long to guess.
 
 ## Rules that must always hold
 1. A fault is confirmed only after the set number of qualifying trips in a row have failed its

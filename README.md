@@ -112,11 +112,13 @@ These proofs start from a request that has been parsed, and say nothing of how l
 
 ## What's only tested
 
-- How a run's score is measured, and which finished runs of the fuel test have a verdict.
+- That a run's score is the average of its readings, and which finished runs of the fuel test have a
+  verdict.
 - That every mix of planted faults is found and nothing else is blamed, and that no code heals on a
   trip that had its fault planted throughout. Random lessons try these too.
 - The engine's behavior, its sensors, the fuel correction and the lamp.
 - That the options set the numbers of trips, and that the car follows real time.
-- Both protocols: that each line is parsed and reaches the right rule, that the replies show the
-  right values, that a snapshot matches what `LIVE` showed, signing in, and that students can't list
-  the faults or learn them from any other reply before the engine has run.
+- Both protocols: that each line is parsed and reaches the right rule, that a garbled one clears
+  nothing, that the replies show the right values, that a snapshot matches what `LIVE` showed,
+  signing in, and that students can't list the faults or learn them from any other reply before the
+  engine has run.
