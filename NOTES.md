@@ -1,30 +1,9 @@
 # Notes
 
 ## Open questions
-- **Which diagnostic tools do the students have?** The spec doesn't name a protocol, so there are
-  two: lines of text, which can do everything, and an ELM327 adapter for ordinary OBD-II scan tools,
-  which can read values and read and clear codes.
-- **Is there one car, or one for each student?** The spec says "the simulated car", so a server has
-  one, which everyone shares. For several benches, run several servers.
-- **Do stored codes outlive the server?** Here they outlive the engine being switched off, but not
-  the process. Each start of the server is a new lesson, with a cold and healthy car.
-- **What is "the set number" of trips?** It's set when the server starts. Unless it's given, two
-  trips confirm a fault and three heal it, as in most real cars.
-- **May a code heal if its fault is planted again during the last passing trip?** Here it does, if
-  the test passes on that trip and doesn't fail before the end, since the computer knows only what
-  its sensors tell it. A leak planted two seconds into a run of the fuel test can be enough. The
-  alternative is to leave out any trip on which a fault was planted, which would give it away.
-- **Should trims that average 20.1% to 20.9% fail the fuel test?** Here they score 20 and pass. A
-  leak that's there for the whole run needs 25% or more, so this matters only to one that's planted
-  or repaired partway through. The alternative is to show and judge the score in tenths.
 - **Should the adapter refuse a scan tool that insists on another bus?** Here `ATSP6` (CAN) gets
   `OK`, and the answers are still those of ISO 9141-2, so such a tool could misread the codes. A real
   adapter would fail to connect. Leave the tool's protocol on automatic.
-- **Should a freeze frame be given to a tool that leaves out the frame's number?** Here `020C` gets
-  `NO DATA`, since the standard asks for `020C00`. The alternative is to assume frame 0.
-- **Should a short instructor's token be refused?** Here one under 16 bytes only gets a warning.
-  Guesses from a private network, such as a classroom's, aren't slowed, so a student's script could
-  find a PIN in seconds. The README's token is too long to guess.
 
 ## Rules that must always hold
 1. A fault is confirmed only after the set number of qualifying trips in a row have failed its
@@ -40,16 +19,21 @@
    drops or heals the code.
 
 ## Other rules
+- A server has one car, which everyone shares. Its codes outlive the engine being switched off, but
+  not the process: each start of the server is a new lesson, with a cold and healthy car.
 - One failure makes a trip a failing one, even if the test passes later in it. Trips are counted
   when they end, so the lamp comes on or goes out then.
 - One passing trip drops a pending code and its snapshot. If that code had healed before, it goes
   back to being healed.
+- A code may heal on a trip during which its fault was planted again, if the test passes on that
+  trip and doesn't fail before the end, since the computer knows only what its sensors tell it.
 - A healed code stays in `CODES`, with its first snapshot, until it's cleared. If the fault returns,
   the code is pending again and needs the full number of trips. Scan tools don't see healed codes.
 - A pending or confirmed code suspends the tests that depend on it, even after the repair, until
   it's dropped, healed or cleared.
 - A self-test repeats for as long as its conditions hold, and starts again if they're interrupted.
-- A run's score is its average in whole units, with any fraction dropped, so trims of 20.9% score 20.
+- A run's score is its average in whole units, with any fraction dropped, so trims of 20.9% score 20
+  and pass.
 - The fuel test passes only if, after the run's first second, trims within its limit turned the
   mixture from lean to rich. A run with a low score that never did has no verdict, and starts again.
 - Codes can be cleared at any time. The trip that's under way then counts only what comes after.
@@ -67,6 +51,7 @@
   nothing.
 - Commands and names can be in either case. A token is the rest of its line, and has to match
   exactly, including any spaces inside it.
+- An instructor's token of under 16 bytes gets a warning when the server starts, and is accepted.
 - The text port ignores blank lines, and on the scan tools' port one repeats the last command,
   unless that was a reset.
 - The scan tools' port ignores spaces, tabs, line feeds and NULs, and no other byte. An unknown `AT`,
@@ -74,3 +59,4 @@
 - A connection is closed after a line that isn't a command, a wrong token, an hour of silence, or a
   line of over 1,024 bytes (256 from a scan tool).
 - A scan tool gets one freeze frame for each pending or confirmed code, with the oldest as frame 0.
+  A request with no frame number, such as `020C`, gets `NO DATA`.

@@ -69,7 +69,7 @@ The trims add a third more fuel at idle, but much less at 2500 rpm, which is the
 |-|-|-|-|-|
 | `misfire_1` to `misfire_4` | P0301 to P0304 | 5 s with the engine running and the car not slowing | over 10% of beats missed | |
 | `oxygen_sensor` | P0133 | 20 s at a steady 50 to 100 km/h, at 70 C or more | a signal that moves under 300 mV/s | a misfire code |
-| `fuel_system` | P0171 | 20 s parked below 1000 rpm, at 70 C or more | trims that add over 20% | a misfire code or P0133 |
+| `fuel_system` | P0171 | 20 s parked below 1000 rpm, at 70 C or more | trims that add 21% or more | a misfire code or P0133 |
 
 The first failure stores a *pending* code. A trip *qualifies* for a test if the test finished on it
 and isn't suspended when it ends. Enough failing trips in a row make the code *confirmed*, which
@@ -100,8 +100,8 @@ Driving and actuator tests need the first port. It hasn't been tried with a comm
   road.
 - A self-test runs exactly while the sensors show the conditions in the table, no code suspends it
   and no actuator test upsets the mixture. It has a verdict only after an unbroken run of the table's
-  length, and fails exactly if its score is beyond the table's limit. Every finished run of a misfire
-  or sensor test has a verdict.
+  length, and fails exactly if its score is one that the table says it fails on. Every finished run
+  of a misfire or sensor test has a verdict.
 - A code's snapshot is the reading on which its test first failed, and stays the same for as long as
   the code is kept.
 - `LIVE`, `TESTS`, `CODES` and a scan tool's answers depend on the planted faults only through the

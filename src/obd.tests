@@ -78,6 +78,7 @@ test "four codes take two messages, and their frames are in the order they were 
   expect car.ask("07") == "47030103020303 47030400000000"
   expect car.ask("020200") == "4202000304" and car.ask("020203") == "4202030301"
   expect car.ask("020c04") == ""
+  expect car.ask("020c") == ""  // The frame's number can't be left out.
 }
 
 test "no request gets an overlong message" (request: List<u8>) {
