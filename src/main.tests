@@ -366,6 +366,44 @@ test "on either port, a stray byte in a command stops it from running, unless it
   })
 }
 
+// ## Buses
+
+const the_code = "43 01 71 00 00 00 00"
+const no_connection = "UNABLE TO CONNECT"
+
+// Returns the one line that a tool without echo is told, and expects a prompt after it.
+fn answer_to(tool: Str, line: Str) -> Text {
+  reply = write_bytes(tool, "{line}\r", 1s)
+  expect not reply.is_closed()
+  reply.bytes().utf8_lossy().strip_suffix("\r\r>") else panic("there's no prompt")
+}
+
+fn connect_tool(tool: Str) {
+  connect_to(tool, 35000)
+  expect answer_to(tool, "ATE0") == "ATE0\rOK"
+}
+
+fn with_confirmed_leak(scenario: concurrent fn()) {
+  with_scan_tool(() => {
+    run("pat", ["INSTRUCTOR {token}", "PLANT air_leak"])
+    run("ann", ["START", "WAIT 180", "STOP", "START", "WAIT 30", "STOP"])
+    connect_tool("tool")
+    scenario()
+  })
+}
+
+fn is_leak_confirmed() -> Bool { ask("ann", "CODES").starts_with("P0171 status=confirmed ") }
+
+test "a tool that's set to CAN can't read or clear the codes" with scenarios {
+  with_confirmed_leak(() => {
+    expect answer_to("tool", "ATSP6") == "OK"
+    for line in ["0100", "03", "", "0902", "04"] { expect answer_to("tool", line) == no_connection }
+    expect answer_to("tool", "ATDPN") == "6" and answer_to("tool", "ATDP") == "PROTOCOL 6"
+    expect is_leak_confirmed()
+    expect answer_to("tool", "ATSP0") == "OK" and answer_to("tool", "03") == the_code
+  })
+}
+
 // ## Settings
 
 test "the server won't start with a number of trips below one" with scenarios {
