@@ -1,4 +1,5 @@
 // These tests run the real main on a simulated network and clock.
+import codec
 import tasks
 import server/scenarios { checkpoint, connect_to, send_sigterm, wait, write_bytes }
 import ./actuators { Actuator }
@@ -401,6 +402,127 @@ test "a tool that's set to CAN can't read or clear the codes" with scenarios {
     expect answer_to("tool", "ATDPN") == "6" and answer_to("tool", "ATDP") == "PROTOCOL 6"
     expect is_leak_confirmed()
     expect answer_to("tool", "ATSP0") == "OK" and answer_to("tool", "03") == the_code
+  })
+}
+
+const buses = "123456789ABC"
+
+// What ATDPN says once ATSP or ATTP has been given this argument, or none if it's refused.
+fn bus_chosen_by(argument: Str) -> Text? {
+  if argument is "0" | "00" | "A0" | "0A" { return "A3" }
+  for bus in buses.chars {
+    if argument == "{bus}" { return "{bus}" }
+    if argument == "A{bus}" or argument == "{bus}A" { return "A3" }
+  }
+
+  none
+}
+
+fn expect_bus(tool: Str, bus: Str) {
+  (description, codes) = match bus {
+    "A3" => ("AUTO, ISO 9141-2", the_code)
+    "3" => ("ISO 9141-2", the_code)
+    else => ("PROTOCOL {bus}", no_connection)
+  }
+
+  expect answer_to(tool, "ATDPN") == bus and answer_to(tool, "ATDP") == description
+  expect answer_to(tool, "03") == codes
+}
+
+test "whatever follows ATSP or ATTP, only automatic and this car's bus are answered"
+    with scenarios {
+  var arguments: List<Text> = ["", "000", "A00", "0A0", "A66", "6A6", "AAA", "é", "Aé"]
+  symbols = "/0{buses}:@D"
+  for first in symbols.chars {
+    arguments.push("{first}")
+    for second in symbols.chars { arguments.push("{first}{second}") }
+  }
+
+  (command, before) = each(("ATSP", "5"), ("ATTP", "3"))
+  with_confirmed_leak(() => {
+    for argument in arguments {
+      expect answer_to("tool", "{command}{before}") == "OK"
+      chosen = bus_chosen_by(argument)
+      expect answer_to("tool", "{command}{argument}") == if chosen is none { "?" } else { "OK" }
+      expect_bus("tool", chosen else before)
+    }
+  })
+}
+
+type Tool = red | blue
+type Digit = Int where 0 <= it <= 13  // For ATSP0 to ATSPD.
+type Reset = atz | atws | atd
+type Request = List<u8> where 1 <= it.size <= 4
+
+type ToolStep =
+  | choose(Digit)
+  | reset(Reset)
+  | reconnect
+  | request(Request)
+  | read_codes
+  | clear_codes
+
+type ToolSteps = List<(Tool, ToolStep)> where it.size <= 16
+
+fn student_view() -> List<Text> { ["LIVE", "TESTS", "CODES"].map(line => ask("ann", line)) }
+
+// A tool that reaches the car is told just what one that never chose a bus is told.
+fn expect_answer(tool: Str, bus: Str, request: Str) {
+  if bus is "A3" | "3" {
+    expect answer_to(tool, request) == answer_to("tool", request)
+  } else {
+    before = student_view()
+    for line in [request, ""] { expect answer_to(tool, line) == no_connection }
+    expect student_view() == before
+  }
+}
+
+test "each tool reaches the car or not by its own setting alone" (steps: ToolSteps) with scenarios {
+  with_confirmed_leak(() => {
+    var chosen: List<Text> = ["A3", "A3"]
+    for tool in Tool.all { connect_tool(tool.name) }
+    for (tool, step) in steps {
+      edit bus = chosen[Int(tool)]
+      match step {
+        :choose(number) => {
+          argument = number.hex(1).upper_ascii()
+          _ = answer_to(tool.name, "ATSP{argument}")
+          if bus_chosen_by(argument) is some(next) { bus = next }
+        }
+        :reset(reset) => {
+          for line in [reset.name, "ATE0"] { _ = answer_to(tool.name, line) }
+          bus = "A3"
+        }
+        :reconnect => {
+          connect_tool(tool.name)
+          bus = "A3"
+        }
+        :request(bytes) => expect_answer(tool.name, bus, codec.hex(bytes))
+        :read_codes => expect_answer(tool.name, bus, "03")
+        :clear_codes => expect_answer(tool.name, bus, "04")
+      }
+
+      for any_tool in Tool.all {
+        expect answer_to(any_tool.name, "ATDPN") == chosen[Int(any_tool)]
+      }
+
+      expect answer_to("tool", "010D") == "41 0D 00"
+    }
+  })
+}
+
+test "tools on different buses can ask at the same time" with scenarios {
+  with_confirmed_leak(() => {
+    sessions = [("ATSP6", "04"), ("ATSP3", "03"), ("ATTPA", "03"), ("ATI", "03")]
+    for i in 0..4 { connect_tool("tool-{i}") }
+    replies = simulate(only: [], () => tasks.map_index(4, i => {
+      (setting, request) = sessions[i]
+      _ = answer_to("tool-{i}", setting)
+      answer_to("tool-{i}", request)
+    }))
+
+    expect replies == [no_connection, the_code, no_connection, the_code]
+    expect is_leak_confirmed()
   })
 }
 
