@@ -1,9 +1,7 @@
 # Notes
 
 ## Open questions
-- **Should the adapter refuse a scan tool that insists on another bus?** Here `ATSP6` (CAN) gets
-  `OK`, and the answers are still those of ISO 9141-2, so such a tool could misread the codes. A real
-  adapter would fail to connect. Leave the tool's protocol on automatic.
+None.
 
 ## Rules that must always hold
 1. A fault is confirmed only after the set number of qualifying trips in a row have failed its
@@ -17,6 +15,8 @@
 7. The computer finds the fault that was planted, and blames nothing else.
 8. A self-test never passes on a trip that had its fault planted throughout, so such a trip never
    drops or heals the code.
+9. A scan tool that's set to another bus reads nothing from the car and changes nothing in it.
+10. One tool's setting never changes what another tool or student is told.
 
 ## Other rules
 - A server has one car, which everyone shares. Its codes outlive the engine being switched off, but

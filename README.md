@@ -81,6 +81,18 @@ The second port acts as an ELM327 Wi-Fi adapter on an ISO 9141-2 car. It answers
 (live values and readiness), 02 (snapshots), 03 (confirmed codes), 04 (clear) and 07 (pending codes).
 Driving and actuator tests need the first port. It hasn't been tried with a commercial tool.
 
+If every request gets `UNABLE TO CONNECT`, the tool is set to another bus, such as CAN. A tool chooses
+its bus with `ATSP` or `ATTP`, where a bus is one character, 1 to 9 or A to C:
+
+| After `ATSP` or `ATTP` | The setting | `ATDPN` | `ATDP` |
+|-|-|-|-|
+| `0` or `00`, or `A` before or after `0` or a bus | automatic | `A3` | `AUTO, ISO 9141-2` |
+| `3` | this car's bus | `3` | `ISO 9141-2` |
+| any other bus alone, such as `6` | another bus | `6` | `PROTOCOL 6` |
+
+Anything else gets `?` and leaves the setting as it was. Each connection has its own setting, which
+begins as automatic, and `ATZ`, `ATWS` and `ATD` put it back to that.
+
 ## What's proved
 
 - When a trip ends, a fault is confirmed exactly if the set number of qualifying trips in a row have
@@ -94,6 +106,7 @@ Driving and actuator tests need the first port. It hasn't been tried with a comm
 - Clearing, from either port, marks every self-test as not yet run, erases every code and leaves the
   engine as it was. No other request from a scan tool changes the car, and nor does a student's
   command that the car refuses.
+- While a scan tool's setting is another bus, nothing that it sends reads or changes the car.
 - Nothing but `PLANT` and `REPAIR` changes the faults, and only the instructor's commands use those.
 - An actuator test is refused exactly when it cuts the pump or an injector and the car is moving or
   about to. No such test is ever under way while the car moves, and the engine never stalls on the
@@ -118,6 +131,8 @@ These proofs start from a request that has been parsed, and say nothing of how l
   trip that had its fault planted throughout. Random lessons try these too.
 - The engine's behavior, its sensors, the fuel correction and the lamp.
 - That the options set the numbers of trips, and that the car follows real time.
+- Which setting each `ATSP`, `ATTP` or reset chooses, what a tool is then told, and that one tool's
+  setting makes no difference to anyone else.
 - Both protocols: that each line is parsed and reaches the right rule, that a garbled one clears
   nothing, that the replies show the right values, that a snapshot matches what `LIVE` showed,
   signing in, and that students can't list the faults or learn them from any other reply before the

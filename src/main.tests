@@ -405,6 +405,49 @@ test "a tool that's set to CAN can't read or clear the codes" with scenarios {
   })
 }
 
+test "going back to automatic reaches the car again" with scenarios {
+  with_confirmed_leak(() => {
+    for line in ["ATSP00", "ATSPA6", "at tp 6a", "ATSPAA", "ATTP0"] {
+      expect answer_to("tool", "ATSP6") == "OK" and answer_to("tool", line) == "OK"
+      expect answer_to("tool", "ATDPN") == "A3" and answer_to("tool", "03") == the_code
+    }
+  })
+}
+
+test "bus 3 is this car's, and an A alone is another bus" with scenarios {
+  with_confirmed_leak(() => {
+    expect answer_to("tool", "ATTP3") == "OK" and answer_to("tool", "ATDPN") == "3"
+    expect answer_to("tool", "ATDP") == "ISO 9141-2" and answer_to("tool", "03") == the_code
+    expect answer_to("tool", "ATSPA") == "OK" and answer_to("tool", "ATDPN") == "A"
+    expect answer_to("tool", "03") == no_connection
+  })
+}
+
+test "on another bus, lines that aren't requests are treated as usual" with scenarios {
+  with_confirmed_leak(() => {
+    expect answer_to("tool", "ATTP5") == "OK"
+    for line in ["ATSP", "ATSPD", "ATSP36", "ATSPA66", "3", "STI", "\u{7f}"] {
+      expect answer_to("tool", line) == "?"
+    }
+
+    for line in ["ATPC", "ATH1", "ATST32"] { expect answer_to("tool", line) == "OK" }
+    expect answer_to("tool", "ATDPN") == "5" and answer_to("tool", "ATRV") == "12.6V"
+    reply = write_bytes("tool", "04?\r", 1s)
+    expect reply.bytes() == "?\r" and reply.is_closed()
+    expect is_leak_confirmed()
+  })
+}
+
+test "a tool's bus is its own, and a reset puts it back to automatic" with scenarios {
+  with_confirmed_leak(() => {
+    connect_tool("second")
+    expect answer_to("tool", "ATSP6") == "OK"
+    expect answer_to("second", "03") == the_code and answer_to("tool", "03") == no_connection
+    expect answer_to("tool", "ATZ") == "ELM327 v1.5" and answer_to("tool", "ATE0") == "ATE0\rOK"
+    expect answer_to("tool", "03") == the_code
+  })
+}
+
 const buses = "123456789ABC"
 
 // What ATDPN says once ATSP or ATTP has been given this argument, or none if it's refused.

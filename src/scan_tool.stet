@@ -13,15 +13,21 @@ const padding = ascii_set("\t\n\u{0}")  // Terminals send the last two after a c
 const identity = "ELM327 v1.5"
 const message_header: [u8] = [0x48, 0x6b, 0x10]  // A reply to the tester, from the engine computer.
 
+// The bus that the tool has told the adapter to use. Another bus is named by one character.
+type Bus = automatic | this_car | other(Char)
+
 type Adapter {
   echoes: Bool = true,
   adds_linefeeds: Bool = false,
   adds_spaces: Bool = true,
   shows_headers: Bool = false,
+  bus: Bus = :automatic,
   last_command: Text = "AT",
 }
 
 pub fn handle_connection(edit connection: listener.Connection) {
+  claim never uses Workshop except [Adapter.ask_car]
+
   var adapter = Adapter {}
   loop {
     connection.mark_idle()
@@ -58,8 +64,16 @@ fn Adapter.respond(edit self, line: Str) -> List<Text>? {
 
   request = try parse_request(command)
   if request.is_empty() { return ["?"] }
-  messages = shared_state.change(Workshop, (car, _) => obd.answer(edit car, request))
+  if @bus is :other(_) { return ["UNABLE TO CONNECT"] }
+  messages = @ask_car(request)
   if messages.is_empty() { ["NO DATA"] } else { messages.map(message => @show(message)) }
+}
+
+fn Adapter.ask_car(self, request: [u8]) -> List<Message> {
+  // A tool that's set to another bus reads nothing from the car, and changes nothing in it.
+  proved require @bus is :automatic | :this_car
+
+  shared_state.change(Workshop, (car, _) => obd.answer(edit car, request))
 }
 
 // An odd digit at the end says how many messages to wait for, and here there's no waiting.
@@ -68,10 +82,15 @@ fn parse_request(digits: Str) -> List<u8>? {
   codec.from_hex(digits.first_bytes(digits.size - digits.size % 2))
 }
 
-// Settings for the bus's protocol, timing and addresses, which make no difference here.
-const ignored_settings: [Str] = ["SP", "TP", "ST", "AT", "SH", "M0", "M1", "PC", "CAF", "AL"]
+// Settings for the bus's timing and addresses, which make no difference here.
+const ignored_settings: [Str] = ["ST", "AT", "SH", "M0", "M1", "PC", "CAF", "AL"]
 
 fn Adapter.configure(edit self, setting: Str) -> Text {
+  if (setting.strip_prefix("SP") else setting.strip_prefix("TP")) is some(argument) {
+    @bus = parse_bus(argument) else return "?"
+    return "OK"
+  }
+
   match setting {
     "Z" | "WS" => {
       self = Adapter {}
@@ -79,8 +98,8 @@ fn Adapter.configure(edit self, setting: Str) -> Text {
     }
     "I" => return identity
     "@1" => return "Teaching Engine Computer"
-    "DP" => return "AUTO, ISO 9141-2"
-    "DPN" => return "A3"
+    "DP" => return @bus.description()
+    "DPN" => return @bus.number()
     "RV" => return "12.6V"
     "D" => self = Adapter {}
     "E0" | "E1" => @echoes = setting == "E1"
@@ -91,6 +110,36 @@ fn Adapter.configure(edit self, setting: Str) -> Text {
   }
 
   "OK"
+}
+
+// An A beside a bus says to try that one first, and the search always ends at this car's.
+fn parse_bus(argument: Str) -> Bus? {
+  match argument.bytes {
+    ['0'] | ['0', '0'] | ['A', '0'] | ['0', 'A'] => :automatic
+    ['A', bus] if is_bus(bus) => :automatic
+    [bus, 'A'] if is_bus(bus) => :automatic
+    ['3'] => :this_car
+    [bus] if is_bus(bus) => :other(Char(bus))
+    else => none
+  }
+}
+
+fn is_bus(byte: u8) -> Bool { byte is '1'..='9' | 'A'..='C' }
+
+fn Bus.number(self) -> Text {
+  match self {
+    :automatic => "A3"
+    :this_car => "3"
+    :other(number) => "{number}"
+  }
+}
+
+fn Bus.description(self) -> Text {
+  match self {
+    :automatic => "AUTO, ISO 9141-2"
+    :this_car => "ISO 9141-2"
+    :other(number) => "PROTOCOL {number}"
+  }
 }
 
 fn Adapter.show(self, message: Message) -> Text {
