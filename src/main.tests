@@ -95,16 +95,6 @@ test "nothing runs after QUIT, an unknown command or an overlong line" with scen
   })
 }
 
-test "a shutdown doesn't wait for an idle client" with scenarios {
-  with_flags([], () => {
-    run("ann", ["START"])
-    since = checkpoint()
-    send_sigterm()
-    expect since.exit_codes() == [0]
-    expect checkpoint().at - since.at < 1000
-  })
-}
-
 // ## The instructor
 
 test "only the instructor can plant, repair or list faults" with scenarios {
@@ -566,6 +556,33 @@ test "tools on different buses can ask at the same time" with scenarios {
 
     expect replies == [no_connection, the_code, no_connection, the_code]
     expect is_leak_confirmed()
+  })
+}
+
+// ## Shutting down
+
+fn expect_quick_exit() {
+  since = checkpoint()
+  send_sigterm()
+  expect since.exit_codes() == [0]
+  expect checkpoint().at - since.at < 1000
+}
+
+test "a shutdown doesn't wait for an idle client" with scenarios {
+  with_flags([], () => {
+    run("ann", ["START"])
+    expect_quick_exit()
+  })
+}
+
+test "a shutdown doesn't wait for tools that end their lines with CR LF or CR NUL" with scenarios {
+  with_confirmed_leak(() => {
+    connect_tool("second")
+    for (tool, line) in [("tool", "0100\r\n"), ("second", "0100\r\u{0}")] {
+      expect write_bytes(tool, line, 1s).bytes() == "41 00 BE 19 30 10\r\r>"
+    }
+
+    expect_quick_exit()
   })
 }
 
