@@ -1,5 +1,6 @@
 // These tests run the real main on a simulated network and clock.
 import codec
+import net
 import tasks
 import server/scenarios { checkpoint, connect_to, send_sigterm, wait, write_bytes }
 import ./actuators { Actuator }
@@ -584,6 +585,65 @@ test "a shutdown doesn't wait for tools that end their lines with CR LF or CR NU
 
     expect_quick_exit()
   })
+}
+
+table Port  | number: net.Port | line_end: Str | ignored: Str | request: Str | max_line_size: Int {
+  people    | 8090             | "\n"          | " \t\r\u{c}" | "LIVE"       | 1_024
+  scan_tool | 35000            | "\r"          | " \t\n\u{0}" | "010D"       | 256
+}
+
+type Blank = Int where 0 <= it < 4
+type Blanks = List<Blank> where it.size <= 8
+
+fn Port.blanks(self, blanks: Blanks) -> List<u8> { blanks.map(blank => @ignored.bytes[blank]) }
+
+fn send(bytes: [u8]) -> List<u8> { copy write_bytes("client", bytes, 1s).bytes() }
+
+test "on either port, no ignored bytes hold up a shutdown, whenever they arrive" (
+  with_line: Blanks,
+  later: Blanks,
+) with scenarios {
+  port = each(Port.all)
+  with_scan_tool(() => {
+    connect_to("client", port.number)
+    expect not send(concat([port.request, port.line_end, port.blanks(with_line)])).is_empty()
+    for blank in port.blanks(later) { expect send([blank]).is_empty() }
+    expect_quick_exit()
+  })
+}
+
+test "on either port, a shutdown waits for a request that has begun" (blanks: Blanks)
+    with scenarios {
+  port = each(Port.all)
+  with_scan_tool(() => {
+    connect_to("client", port.number)
+    line = concat([port.blanks(blanks), port.request, port.line_end])
+    answer = send(line)
+    expect not answer.is_empty() and send(line[..blanks.size + 1]).is_empty()
+    _ = tasks.all(
+      () => send_sigterm(),
+      () => {
+        wait(1s)
+        expect send(line[blanks.size + 1..]) == answer
+      },
+    )
+  })
+}
+
+test "on either port, the blanks that begin a line count toward its limit" with scenarios {
+  port = each(Port.all)
+  with_scan_tool(() => {
+    for request in [port.request, ""] {
+      connect_to("client", port.number)
+      longest = request.pad_start(port.max_line_size)
+      expect not write_bytes("client", "{longest}{port.line_end}", 1s).is_closed()
+      expect write_bytes("client", " {longest}{port.line_end}", 1s).is_closed()
+    }
+  })
+}
+
+test "a scan tool's echo keeps the spaces that began its line" with scenarios {
+  with_scan_tool(() => { expect scan("\n \t 01 0d") == "  01 0d\r41 0D 00\r\r>" })
 }
 
 // ## Settings
