@@ -58,5 +58,7 @@ None.
   `ST` or `VT` command, a lone digit or a line of DELs gets `?` and keeps the connection.
 - A connection is closed after a line that isn't a command, a wrong token, an hour of silence, or a
   line of over 1,024 bytes (256 from a scan tool).
+- On either port, a shutdown waits a few seconds for a request that has begun, and not at all for a
+  client that has sent only ignored bytes since its last answer.
 - A scan tool gets one freeze frame for each pending or confirmed code, with the oldest as frame 0.
   A request with no frame number, such as `020C`, gets `NO DATA`.

@@ -130,7 +130,8 @@ These proofs start from a request that has been parsed, and say nothing of how l
 - That every mix of planted faults is found and nothing else is blamed, and that no code heals on a
   trip that had its fault planted throughout. Random lessons try these too.
 - The engine's behavior, its sensors, the fuel correction and the lamp.
-- That the options set the numbers of trips, and that the car follows real time.
+- That the options set the numbers of trips, that the car follows real time, and that a shutdown
+  waits only for requests that have begun.
 - Which setting each `ATSP`, `ATTP` or reset chooses, what a tool is then told, and that one tool's
   setting makes no difference to anyone else.
 - Both protocols: that each line is parsed and reaches the right rule, that a garbled one clears

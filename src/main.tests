@@ -642,6 +642,18 @@ test "on either port, the blanks that begin a line count toward its limit" with 
   })
 }
 
+test "on either port, an hour of silence after a blank closes the connection" with scenarios {
+  port = each(Port.all)
+  with_scan_tool(() => {
+    connect_to("client", port.number)
+    _ = send("{port.request}{port.line_end} ")
+    wait(59m, jumps: 10)
+    expect not write_bytes("client", "", 1s).is_closed()
+    wait(2m, jumps: 10)
+    expect write_bytes("client", "", 1s).is_closed()
+  })
+}
+
 test "a scan tool's echo keeps the spaces that began its line" with scenarios {
   with_scan_tool(() => { expect scan("\n \t 01 0d") == "  01 0d\r41 0D 00\r\r>" })
 }

@@ -6,10 +6,12 @@ import shared_state
 import tasks
 import server/listener
 import ./car { Workshop }
+import ./idle
 import ./obd { Message }
 
 const max_line_size = 256
 const padding = ascii_set("\t\n\u{0}")  // Terminals send the last two after a carriage return.
+const blank = ascii_set(" \t\n\u{0}")   // Spaces are ignored too, but they're echoed.
 const identity = "ELM327 v1.5"
 const message_header: [u8] = [0x48, 0x6b, 0x10]  // A reply to the tester, from the engine computer.
 
@@ -30,8 +32,9 @@ pub fn handle_connection(edit connection: listener.Connection) {
 
   var adapter = Adapter {}
   loop {
-    connection.mark_idle()
-    line = connection.read_until('\r', max_line_size).filter(byte => not padding.has(byte))
+    blanks = idle.read_blanks(edit connection, blank, max_line_size)
+    rest = connection.read_until('\r', max_line_size - blanks.size)
+    line = (blanks + rest).filter(byte => not padding.has(byte))
     if adapter.echoes { connection.send(concat([line, adapter.line_end()])) }
 
     // The client may be speaking another protocol, so its later lines mustn't run as commands.

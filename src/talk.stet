@@ -7,12 +7,14 @@ import server/listener
 import ./car { after_ticks, Car, is_cleared, Workshop }
 import ./diagnostics
 import ./engine { Fault }
+import ./idle
 import ./instructor { Instructor }
 import ./protocol { Action }
 import ./refusal { Refusal }
 import ./reports
 
 const max_line_size = 1_024
+const blank = ascii_set(" \t\r\u{c}")
 
 pub const options: listener.Options = listener.Options {
   idle_timeout: 1h,  // A student may think for a long time between commands.
@@ -26,8 +28,8 @@ type Reply { text: Text, is_last: Bool = false }
 pub fn handle_connection(edit connection: listener.Connection, tokens: config.Tokens) {
   var signed_in: Instructor? = none
   loop {
-    connection.mark_idle()  // A shutdown doesn't wait for a connection that is between requests.
-    line = connection.read_line(max_line_size)
+    blanks = idle.read_blanks(edit connection, blank, max_line_size)
+    line = connection.read_line(max_line_size - blanks.size)
     if line.trim().is_empty() { continue }
 
     reply = respond(line, connection.socket, tokens, edit signed_in) catch refusal {

@@ -50,12 +50,16 @@ fn main() {
   if not ask(driver, "LIVE").contains("speed=80km/h") { panic("the car isn't cruising") }
 
   tool = net.connect("127.0.0.1", port + 1)
-  tool.add("010D\r".bytes)
+  tool.add("010D\r\n".bytes)
   if read_until(tool, ">") != "010D\r41 0D 50\r\r>" { panic("the scan tool got the wrong speed") }
 
   // On Windows, :term is a kill.
+  stopping_since = Clock.monotonic()
   stopped = exec.stop(server, :term, 10s)
   if stopped is not :exited(0) and Process.system() is not :windows {
     panic("the server didn't stop cleanly")
   }
+
+  // Waiting for the scan tool's line feed would take 3.5 s.
+  if Clock.monotonic() - stopping_since > 3s { panic("the server waited for an idle client") }
 }
