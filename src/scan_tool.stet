@@ -53,6 +53,9 @@ fn Adapter.line_end(self) -> Text {
 
 // Returns none if the line isn't meant for an adapter at all.
 fn Adapter.respond(edit self, line: Str) -> List<Text>? {
+  // No line gets around the setting, even by changing it.
+  claim if old @bus is :other(_) { Adapter.ask_car never called }
+
   // An empty line repeats the last command.
   typed = line.replace(" ", "").upper_ascii()
   command = if typed.is_empty() { copy @last_command } else { typed }
