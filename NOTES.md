@@ -1,9 +1,12 @@
 # Notes
 
 ## Open questions
-None.
+- Does "repeats don't matter" cover `none` and `all`? For now `ANSWER none none` is accepted, and
+  `RESET all all` gets `ERR usage`, since the ticket has `all` stand alone.
 
 ## Rules that must always hold
+The rules about a car hold in every bay.
+
 1. A fault is confirmed only after the set number of qualifying trips in a row have failed its
    self-test, and healed only after the set number in a row have passed it.
 2. Clearing codes marks every self-test as not yet run, and never repairs the fault.
@@ -11,16 +14,29 @@ None.
    stalls on the road.
 4. A self-test runs only under its driving conditions, and never on the word of a suspect sensor.
 5. A code's snapshot shows the moment that it was first seen, however often it's seen again.
-6. Only the instructor can plant a fault, repair one, or ask which are planted.
+6. Only the instructor can plant a fault, repair one, or ask which are planted or for the marks.
 7. The computer finds the fault that was planted, and blames nothing else.
 8. A self-test never passes on a trip that had its fault planted throughout, so such a trip never
    drops or heals the code.
 9. A scan tool that's set to another bus reads nothing from the car and changes nothing in it.
 10. One tool's setting never changes what another tool or student is told.
+11. Nothing done to one bay, from either port, changes another bay's car or answer, or what its
+    students and tools are told.
+12. Nothing that a student is told, including about an answer, reveals the planted faults or the
+    mark, except through the car's sensors.
+13. Only the instructor's `RESET` replaces a car.
+14. A bay answers once. The answer is right if it names exactly the faults planted at that moment,
+    and it and its mark then stay until `RESET`.
 
 ## Other rules
-- A server has one car, which everyone shares. Its codes outlive the engine being switched off, but
-  not the process: each start of the server is a new lesson, with a cold and healthy car.
+- Each bay has one car, which everyone in that bay shares. Its codes outlive the engine being
+  switched off, but not the process: each start of the server is a new lesson, with cold and healthy
+  cars and no answers.
+- Any connection may move to any bay, and hand in that bay's answer.
+- Where several refusals apply, the first of `usage`, `forbidden`, `no_bay` and the rest wins. A
+  number that isn't a bay is `usage`, and a refused command changes nothing in any bay.
+- `RESET` works even while the car moves, and starts the bay's clock again from 0. Students and scan
+  tools stay connected, with their settings.
 - One failure makes a trip a failing one, even if the test passes later in it. Trips are counted
   when they end, so the lamp comes on or goes out then.
 - One passing trip drops a pending code and its snapshot. If that code had healed before, it goes
