@@ -1,5 +1,4 @@
-// The one car that every client shares.
-import shared_state { SharedState }
+// A car, which is an engine and its computer.
 import ./actuators { Actuator }
 import ./codes { Policy }
 import ./computer { Computer }
@@ -9,8 +8,6 @@ import ./reading { Reading }
 import ./refusal { Refusal }
 import ./self_tests { SelfTest }
 import ./signals { Rpm, Speed, ticks_per_second }
-
-pub shared port Workshop = SharedState<Car>
 
 pub type Car { pub readonly engine: Engine, pub readonly computer: Computer }
   // No test that could stall the engine is ever under way while the car moves.

@@ -1,12 +1,11 @@
 // Who the instructor is, and the commands that only they may give.
 import net
-import shared_state
 import server/auth_throttle
 import server/config
-import ./car { Workshop }
 import ./engine { Fault }
 import ./protocol { Order }
 import ./refusal { Refusal }
+import ./workshop { BayNumber }
 
 // Only `sign_in` can make one.
 pub check Instructor {}
@@ -20,12 +19,13 @@ pub fn sign_in(socket: net.Conn, token: Str, tokens: config.Tokens) -> Instructo
 }
 
 // Returns the lines of the reply.
-pub fn Instructor.carry_out(self, order: Order) -> List<Text> {
+pub fn Instructor.carry_out(self, order: Order, own_bay: BayNumber?) -> List<Text> {
+  number = own_bay else fail Refusal.no_bay
   match order {
-    :plant(fault) => shared_state.change(Workshop, (car, _) => car.plant(fault))
-    :repair(fault) => shared_state.change(Workshop, (car, _) => car.repair(fault))
+    :plant(fault) => workshop.change_bay(number, bay => bay.car.plant(fault))
+    :repair(fault) => workshop.change_bay(number, bay => bay.car.repair(fault))
     :list_faults => {
-      planted = shared_state.read(Workshop, car => copy car.engine.faults)
+      planted = workshop.read_bay(number, bay => copy bay.car.engine.faults)
       return Fault.all.filter(fault => planted.has(fault)).map(fault => "{fault.name}")
     }
   }

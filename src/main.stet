@@ -1,18 +1,18 @@
-// A simulated car and its engine computer, for students to diagnose over TCP. See README.md.
+// Simulated cars and their engine computers, for students to diagnose over TCP. See README.md.
 must only panic explicitly
 
 import cli
 import net
-import shared_state
 import tasks
 import server/config
 import server/listener
-import ./car { Car, Workshop }
+import ./car { Car }
 import ./codes { Policy, TripCount }
 import ./instructor { Instructor }
 import ./scan_tool
 import ./signals { ticks_per_second }
 import ./talk
+import ./workshop { BayCount, Workshop }
 
 // Only a signed-in instructor can plant or repair a fault.
 claim never uses Car.plant except [Instructor.carry_out]
@@ -22,22 +22,28 @@ claim never uses Car.repair except [Instructor.carry_out]
 data Options is cli.Cli {
   listen: net.Address,           // where students and the instructor connect
   scan_tools: net.Address?,      // where OBD-II scan tools connect
+  bays: BayCount = 1,            // how many bays there are, each with its own car
   confirm_trips: TripCount = 2,  // how many failing trips in a row confirm a fault
   heal_trips: TripCount = 3,     // how many passing trips in a row heal it
   stepped: Bool,                 // let time pass only when a client sends WAIT
 }
 
-// Ticks are due at fixed times, so that one which runs late doesn't slow the car down.
+// Ticks are due at fixed times, so that one which runs late doesn't slow the cars down.
 fn follow_real_time() {
   var due = Clock.monotonic()
   loop {
     due = due + 1s / ticks_per_second
     if tasks.sleep(max(due - Clock.monotonic(), 0s)) is not :woke { return }
-    shared_state.change(Workshop, (car, _) => car.tick())
+    workshop.tick()
   }
 }
 
-fn serve_people(address: net.Address, tokens: config.Tokens, is_stepped: Bool) {
+fn serve_people(
+  address: net.Address,
+  tokens: config.Tokens,
+  bay_count: BayCount,
+  is_stepped: Bool,
+) {
   claim never uses Car.new  // A new car would have lost its faults and its codes.
 
   has_listened = listener.serve(
@@ -45,7 +51,7 @@ fn serve_people(address: net.Address, tokens: config.Tokens, is_stepped: Bool) {
     address.port,
     talk.options,
     port => Console.line("listening on {address.line_with_port(port)}"),
-    connection => talk.handle_connection(edit connection, tokens),
+    connection => talk.handle_connection(edit connection, tokens, bay_count),
     talk.send_goodbye,
     background: () => if not is_stepped { follow_real_time() },
   )
@@ -60,7 +66,7 @@ fn serve_scan_tools(address: net.Address) {
     address.port,
     talk.options,
     port => Console.line("listening for scan tools on {address.line_with_port(port)}"),
-    connection => scan_tool.handle_connection(edit connection),
+    connection => scan_tool.handle_connection(edit connection, 1),
     scan_tool.send_goodbye,
   )
   if not has_listened { tasks.quit(1) }
@@ -71,9 +77,9 @@ fn main() {
   options = cli.read<Options>("engine-computer")
   tokens = config.tokens_from_env("INSTRUCTORS")
   policy = Policy { confirm_trips: options.confirm_trips, heal_trips: options.heal_trips }
-  with Workshop = shared_state.new(Car(policy)) {
+  with Workshop = workshop.new(options.bays, policy) {
     _ = tasks.all(
-      () => serve_people(options.listen, tokens, options.stepped),
+      () => serve_people(options.listen, tokens, options.bays, options.stepped),
       () => if options.scan_tools is some(address) { serve_scan_tools(address) },
     )
   }

@@ -560,6 +560,75 @@ test "tools on different buses can ask at the same time" with scenarios {
   })
 }
 
+// ## Bays
+
+const no_bay = "ERR no_bay: this connection isn't in a bay; send BAY and a number\n"
+const usage = "ERR usage: the arguments are wrong; send HELP\n"
+const forbidden = "ERR forbidden: only the instructor may do that\n"
+const the_drive: [Str] = ["START", "WAIT 180", "STOP", "START", "WAIT 30", "STOP"]
+
+// The instructor, pat, has signed in, and nobody is in a bay.
+fn with_three_bays(flags: [Str] = [], scenario: concurrent fn()) {
+  with_flags(["--stepped", "--bays", "3"] + flags, () => {
+    run("pat", ["INSTRUCTOR {token}"])
+    scenario()
+  })
+}
+
+fn has_new_car(student: Str) -> Bool {
+  live = ask(student, "LIVE")
+  live.starts_with("time=0.0s speed=0km/h rpm=0 load=0% coolant=20.0C ")
+    and live.ends_with(" lamp=off actuator=none\nOK\n")
+}
+
+test "with several bays, a connection begins in none" with scenarios {
+  with_three_bays(() => {
+    expect ask("ann", "BAY") == "bay=none/3\nOK\n"
+    for line in ["LIVE", "TESTS", "CODES", "CLEAR", "WAIT 5", "STOP", "RELEASE"] {
+      expect ask("ann", line) == no_bay
+    }
+
+    expect ask("ann", "DRIVE 181") == usage and ask("ann", "FAULTS") == forbidden
+    expect ask("ann", "HELP").starts_with("BAY [NUMBER]      move to this bay")
+    for line in ["FAULTS", "PLANT air_leak", "REPAIR air_leak"] {
+      expect ask("pat", line) == no_bay
+    }
+
+    run("ann", ["BAY 2"])
+    for line in ["BAY 0", "BAY 4", "BAY 1 2", "BAY all"] { expect ask("ann", line) == usage }
+    expect ask("ann", "BAY") == "bay=2/3\nOK\n" and has_new_car("ann")
+  })
+}
+
+test "with one bay, a connection begins in it" with scenarios {
+  with_flags(each(List<Str>(), ["--bays", "1"]), () => {
+    expect ask("ann", "BAY") == "bay=1/1\nOK\n" and ask("ann", "BAY 2") == usage
+    run("ann", ["START", "BAY 1", "STOP"])
+  })
+}
+
+test "a command means the connection's bay, and moving changes no car and keeps a sign-in"
+    with scenarios {
+  with_three_bays(() => {
+    run("pat", ["BAY 3", "PLANT misfire_1", "START", "DRIVE 50", "WAIT 10", "BAY 1", "FAULTS"])
+    expect has_new_car("pat")
+    run("ann", ["BAY 3"])
+    expect ask("ann", "LIVE").starts_with("time=10.0s speed=50km/h ")
+    run("pat", ["REPAIR misfire_1", "BAY 3"])
+    expect ask("pat", "FAULTS") == "misfire_1\nOK\n"
+  })
+}
+
+test "every car follows real time, even unattended" with scenarios {
+  with_flags(["--bays", "40"], () => {
+    run("ann", ["BAY 1", "WAIT 600"])
+    run("bob", ["BAY 40"])
+    wait(4700ms)  // Reading each reply takes a tenth of a second.
+    expect ask("bob", "LIVE").starts_with("time=5.0s ")
+    expect ask("ann", "LIVE").starts_with("time=605.1s ")
+  })
+}
+
 // ## Shutting down
 
 fn expect_quick_exit() {
@@ -668,4 +737,18 @@ test "the server won't start with a number of trips below one" with scenarios {
     scenarios.start([])
     expect since.exit_codes() == [2]
   })
+}
+
+fn expect_start_to_exit(flags: [Str], code: Int) {
+  var settings: List<Str> = ["INSTRUCTORS=pat:an-Instructors-token", "--listen", "127.0.0.1:8090"]
+  settings.extend(flags)
+  scenarios.run(main, autostart: false, settings: settings, () => {
+    since = checkpoint()
+    scenarios.start([])
+    expect since.exit_codes() == [code]
+  })
+}
+
+test "the server won't start with a number of bays outside 1 to 40" with scenarios {
+  expect_start_to_exit(["--bays", each("0", "41", "-1", "2.5", "all", "")], 2)
 }

@@ -4,8 +4,10 @@ import ./car { WaitSeconds }
 import ./engine { Fault }
 import ./refusal { Refusal }
 import ./signals { Rpm, Speed }
+import ./workshop { BayCount, BayNumber }
 
 table Verb   | arguments: Str | purpose: Str {
+  bay        | "[NUMBER]"     | "move to this bay, or show which one you're in"
   start      | ""             | "start the engine, which begins a trip"
   stop       | ""             | "switch the engine off, which ends the trip"
   drive      | "0..180"       | "speed up or brake to this many km/h, and hold it"
@@ -25,7 +27,15 @@ table Verb   | arguments: Str | purpose: Str {
   quit       | ""             | "disconnect"
 }
 
-pub type Request = action(Action) | query(Query) | sign_in(token: Text) | order(Order) | help | quit
+pub type Request =
+  | action(Action)
+  | query(Query)
+  | enter_bay(BayNumber)
+  | show_bay
+  | sign_in(token: Text)
+  | order(Order)
+  | help
+  | quit
 
 // What a student can do to the car.
 pub type Action =
@@ -43,15 +53,17 @@ pub type Query = live | tests | codes
 // What only the instructor can ask for.
 pub type Order = plant(Fault) | repair(Fault) | list_faults
 
-pub fn parse(line: [u8]) -> Request fails Refusal {
+pub fn parse(line: [u8], bay_count: BayCount) -> Request fails Refusal {
   text = (line.utf8() else fail Refusal.unknown).trim()
   first = text.words().first() else fail Refusal.unknown
   verb = Verb.from_name(first.lower_ascii()) else fail Refusal.unknown
-  parse_arguments(verb, text.trim_prefix(first).trim()) else fail Refusal.usage
+  parse_arguments(verb, text.trim_prefix(first).trim(), bay_count) else fail Refusal.usage
 }
 
-fn parse_arguments(verb: Verb, arguments: Str) -> Request? {
+fn parse_arguments(verb: Verb, arguments: Str, bay_count: BayCount) -> Request? {
   match (verb, arguments.words().list()) {
+    (:bay, []) => :show_bay
+    (:bay, [number]) => :enter_bay(try parse_bay(number, bay_count))
     (:start, []) => :action(:start)
     (:stop, []) => :action(:stop)
     (:drive, [speed]) => :action(:drive(try Speed.of(try speed.parse_digits(10))))
@@ -73,6 +85,11 @@ fn parse_arguments(verb: Verb, arguments: Str) -> Request? {
   }
 }
 
+fn parse_bay(word: Str, bay_count: BayCount) -> BayNumber? {
+  number = try BayNumber.of(try word.parse_digits(10))
+  if number <= bay_count { number } else { none }
+}
+
 pub fn help() -> List<Text> {
   commands =
     Verb.all.map(verb => "{verb.name.upper_ascii()} {verb.arguments}".pad_end(18) + verb.purpose)
@@ -82,13 +99,15 @@ pub fn help() -> List<Text> {
   ]
 }
 
-expect parse("Drive  180\t") == :action(:drive(180))
-expect parse("DRIVE 181") fails :usage
-expect parse("DRIVE -1") fails :usage
-expect parse("DRIVE 99999999999999999999") fails :usage
-expect parse("WAIT 0") fails :usage
-expect parse("START now") fails :usage
-expect parse("plant Misfire_4") == :order(:plant(:misfire_4))
-expect parse("PLANT misfire_5") fails :usage
-expect parse("FLY") fails :unknown
-expect parse([0xff]) fails :unknown
+expect parse("Drive  180\t", 1) == :action(:drive(180))
+expect parse("DRIVE 181", 1) fails :usage
+expect parse("DRIVE -1", 1) fails :usage
+expect parse("DRIVE 99999999999999999999", 1) fails :usage
+expect parse("WAIT 0", 1) fails :usage
+expect parse("START now", 1) fails :usage
+expect parse("plant Misfire_4", 1) == :order(:plant(:misfire_4))
+expect parse("PLANT misfire_5", 1) fails :usage
+expect parse("FLY", 1) fails :unknown
+expect parse([0xff], 1) fails :unknown
+expect parse("bay 40", 40) == :enter_bay(40)
+expect parse("BAY 41", 40) fails :usage

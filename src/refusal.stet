@@ -10,6 +10,7 @@ pub table Refusal | disconnects: Bool | explanation: Str {
   try_later       | true              | "there have been too many wrong tokens"
   usage           | false             | "the arguments are wrong; send HELP"
   forbidden       | false             | "only the instructor may do that"
+  no_bay          | false             | "this connection isn't in a bay; send BAY and a number"
   running         | false             | "the engine is already running"
   not_running     | false             | "the engine isn't running"
   moving          | false             | "the car is moving"

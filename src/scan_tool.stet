@@ -2,12 +2,11 @@
 // expect, plugged into a car that speaks ISO 9141-2.
 import codec
 import net
-import shared_state
 import tasks
 import server/listener
-import ./car { Workshop }
 import ./idle
 import ./obd { Message }
+import ./workshop { BayNumber, Workshop }
 
 const max_line_size = 256
 const padding = ascii_set("\t\n\u{0}")  // Terminals send the last two after a carriage return.
@@ -27,7 +26,7 @@ type Adapter {
   last_command: Text = "AT",
 }
 
-pub fn handle_connection(edit connection: listener.Connection) {
+pub fn handle_connection(edit connection: listener.Connection, bay: BayNumber) {
   claim never uses Workshop except [Adapter.ask_car]
 
   var adapter = Adapter {}
@@ -38,7 +37,7 @@ pub fn handle_connection(edit connection: listener.Connection) {
     if adapter.echoes { connection.send(concat([line, adapter.line_end()])) }
 
     // The client may be speaking another protocol, so its later lines mustn't run as commands.
-    lines = adapter.respond(line.utf8_lossy()) else return connection.send("?\r")
+    lines = adapter.respond(bay, line.utf8_lossy()) else return connection.send("?\r")
     end = adapter.line_end()
     connection.send("{lines.join(end)}{end}{end}>")
   }
@@ -52,7 +51,7 @@ fn Adapter.line_end(self) -> Text {
 }
 
 // Returns none if the line isn't meant for an adapter at all.
-fn Adapter.respond(edit self, line: Str) -> List<Text>? {
+fn Adapter.respond(edit self, bay: BayNumber, line: Str) -> List<Text>? {
   // No line gets around the setting, even by changing it.
   claim if old @bus is :other(_) { Adapter.ask_car never called }
 
@@ -71,15 +70,15 @@ fn Adapter.respond(edit self, line: Str) -> List<Text>? {
   request = try parse_request(command)
   if request.is_empty() { return ["?"] }
   if @bus is :other(_) { return ["UNABLE TO CONNECT"] }
-  messages = @ask_car(request)
+  messages = @ask_car(bay, request)
   if messages.is_empty() { ["NO DATA"] } else { messages.map(message => @show(message)) }
 }
 
-fn Adapter.ask_car(self, request: [u8]) -> List<Message> {
+fn Adapter.ask_car(self, number: BayNumber, request: [u8]) -> List<Message> {
   // A tool that's set to another bus reads nothing from the car, and changes nothing in it.
   proved require @bus is :automatic | :this_car
 
-  shared_state.change(Workshop, (car, _) => obd.answer(edit car, request))
+  workshop.change_bay(number, bay => obd.answer(edit bay.car, request))
 }
 
 // An odd digit at the end says how many messages to wait for, and here there's no waiting.

@@ -1,10 +1,9 @@
 // Handles one connection. Each request gets any number of lines, and then OK or ERR.
 import net
-import shared_state
 import tasks
 import server/config
 import server/listener
-import ./car { after_ticks, Car, is_cleared, Workshop }
+import ./car { after_ticks, Car, is_cleared }
 import ./diagnostics
 import ./engine { Fault }
 import ./idle
@@ -12,6 +11,7 @@ import ./instructor { Instructor }
 import ./protocol { Action }
 import ./refusal { Refusal }
 import ./reports
+import ./workshop { BayCount, BayNumber }
 
 const max_line_size = 1_024
 const blank = ascii_set(" \t\r\u{c}")
@@ -25,39 +25,53 @@ pub const options: listener.Options = listener.Options {
 
 type Reply { text: Text, is_last: Bool = false }
 
-pub fn handle_connection(edit connection: listener.Connection, tokens: config.Tokens) {
-  var signed_in: Instructor? = none
+type Session { bay_count: BayCount, bay: BayNumber?, signed_in: Instructor? = none }
+
+fn Session.own_bay(self) -> BayNumber { @bay else fail Refusal.no_bay }
+
+pub fn handle_connection(
+  edit connection: listener.Connection,
+  tokens: config.Tokens,
+  bay_count: BayCount,
+) {
+  var session = Session { bay_count, bay: if bay_count == 1 { 1 } else { none } }
   loop {
     blanks = idle.read_blanks(edit connection, blank, max_line_size)
     line = connection.read_line(max_line_size - blanks.size)
     if line.trim().is_empty() { continue }
 
-    reply = respond(line, connection.socket, tokens, edit signed_in) catch refusal {
-      refuse(refusal)
-    }
+    reply = respond(line, connection.socket, tokens, edit session) catch refusal { refuse(refusal) }
 
     connection.send(reply.text)
     if reply.is_last { return }
   }
 }
 
-fn respond(
-  line: [u8],
-  socket: net.Conn,
-  tokens: config.Tokens,
-  edit signed_in: Instructor?,
-) -> Reply {
-  match protocol.parse(line) {
+fn respond(line: [u8], socket: net.Conn, tokens: config.Tokens, edit session: Session) -> Reply {
+  match protocol.parse(line, session.bay_count) {
     :action(action) => {
-      shared_state.change(Workshop, (car, _) => act(edit car, action))
+      workshop.change_bay(session.own_bay(), bay => act(edit bay.car, action))
       accept([])
     }
-    :query(query) => accept(shared_state.read(Workshop, car => reports.answer(car, query)))
+    :query(query) => {
+      accept(workshop.read_bay(session.own_bay(), bay => reports.answer(bay.car, query)))
+    }
+    :enter_bay(number) => {
+      session.bay = number
+      accept([])
+    }
+    :show_bay => {
+      number = if session.bay is some(own) { "{own}" } else { "none" }
+      accept(["bay={number}/{session.bay_count}"])
+    }
     :sign_in(token) => {
-      signed_in = instructor.sign_in(socket, token, tokens)
+      session.signed_in = instructor.sign_in(socket, token, tokens)
       accept([])
     }
-    :order(order) => accept((signed_in else fail Refusal.forbidden).carry_out(order))
+    :order(order) => {
+      signed_in = session.signed_in else fail Refusal.forbidden
+      accept(signed_in.carry_out(order, session.bay))
+    }
     :help => accept(protocol.help())
     :quit => Reply { ..accept([]), is_last: true }
   }

@@ -1,0 +1,7 @@
+// One team's place in the workshop.
+import ./car { Car }
+import ./codes { Policy }
+
+pub type Bay { pub car: Car }
+
+pub fn Bay.new(policy: Policy) -> Bay { Bay { car: Car(policy) } }
