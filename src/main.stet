@@ -12,7 +12,7 @@ import ./instructor { Instructor }
 import ./scan_tool
 import ./signals { ticks_per_second }
 import ./talk
-import ./workshop { BayCount, Workshop }
+import ./workshop { BayCount, BayNumber, Workshop }
 
 // Only a signed-in instructor can plant or repair a fault.
 claim never uses Car.plant except [Instructor.carry_out]
@@ -21,7 +21,7 @@ claim never uses Car.repair except [Instructor.carry_out]
 // Simulates a car and its engine computer. Set INSTRUCTORS to NAME:TOKEN, with commas for several.
 data Options is cli.Cli {
   listen: net.Address,           // where students and the instructor connect
-  scan_tools: net.Address?,      // where OBD-II scan tools connect
+  scan_tools: net.Address?,      // where OBD-II scan tools connect to bay 1; later bays count up
   bays: BayCount = 1,            // how many bays there are, each with its own car
   confirm_trips: TripCount = 2,  // how many failing trips in a row confirm a fault
   heal_trips: TripCount = 3,     // how many passing trips in a row heal it
@@ -58,15 +58,29 @@ fn serve_people(
   if not has_listened { tasks.quit(1) }
 }
 
-fn serve_scan_tools(address: net.Address) {
+// Returns each bay with the port for its scan tools. Port 0 stands for any that's free.
+fn scan_ports(first: net.Port, bay_count: BayCount) -> List<(BayNumber, net.Port)> {
+  workshop.numbers(bay_count).map(bay => {
+    port = net.Port.of(if first.number() == 0 { 0 } else { first.number() + bay - 1 })
+      else fail cli.invalid("engine-computer", "--scan-tools would put bay {bay} past port 65535")
+
+    (bay, port)
+  })
+}
+
+fn serve_scan_tools(address: net.Address, port: net.Port, bay: BayNumber, bay_count: BayCount) {
   claim never uses Car.new
 
   has_listened = listener.serve(
     address.host,
-    address.port,
+    port,
     talk.options,
-    port => Console.line("listening for scan tools on {address.line_with_port(port)}"),
-    connection => scan_tool.handle_connection(edit connection, 1),
+    opened => if bay_count == 1 {
+      Console.line("listening for scan tools on {address.line_with_port(opened)}")
+    } else {
+      Console.line("listening for scan tools in bay {bay} on {address.line_with_port(opened)}")
+    },
+    connection => scan_tool.handle_connection(edit connection, bay),
     scan_tool.send_goodbye,
   )
   if not has_listened { tasks.quit(1) }
@@ -75,12 +89,15 @@ fn serve_scan_tools(address: net.Address) {
 // The exit code is 2 for a bad option or setting, and 1 for any other failure.
 fn main() {
   options = cli.read<Options>("engine-computer")
+  ports = if options.scan_tools is some(first) { scan_ports(first.port, options.bays) } else { [] }
   tokens = config.tokens_from_env("INSTRUCTORS")
   policy = Policy { confirm_trips: options.confirm_trips, heal_trips: options.heal_trips }
   with Workshop = workshop.new(options.bays, policy) {
     _ = tasks.all(
       () => serve_people(options.listen, tokens, options.bays, options.stepped),
-      () => if options.scan_tools is some(address) { serve_scan_tools(address) },
+      () => if options.scan_tools is some(address) {
+        _ = tasks.map(ports, ((bay, port)) => serve_scan_tools(address, port, bay, options.bays))
+      },
     )
   }
 }

@@ -370,8 +370,8 @@ fn answer_to(tool: Str, line: Str) -> Text {
   reply.bytes().utf8_lossy().strip_suffix("\r\r>") else panic("there's no prompt")
 }
 
-fn connect_tool(tool: Str) {
-  connect_to(tool, 35000)
+fn connect_tool(tool: Str, bay: Int = 1) {
+  connect_to(tool, net.Port.of(35000 + bay - 1) else panic("there's no such bay"))
   expect answer_to(tool, "ATE0") == "ATE0\rOK"
 }
 
@@ -567,10 +567,14 @@ const usage = "ERR usage: the arguments are wrong; send HELP\n"
 const forbidden = "ERR forbidden: only the instructor may do that\n"
 const the_drive: [Str] = ["START", "WAIT 180", "STOP", "START", "WAIT 30", "STOP"]
 
-// The instructor, pat, has signed in, and nobody is in a bay.
+const no_codes = "43 00 00 00 00 00 00"
+
+// The instructor, pat, has signed in, and nobody is in a bay. Bay 1's scan tool is tool-1, and so
+// on.
 fn with_three_bays(flags: [Str] = [], scenario: concurrent fn()) {
-  with_flags(["--stepped", "--bays", "3"] + flags, () => {
+  with_flags(["--stepped", "--bays", "3", "--scan-tools", "127.0.0.1:35000"] + flags, () => {
     run("pat", ["INSTRUCTOR {token}"])
+    for bay in 1..=3 { connect_tool("tool-{bay}", bay) }
     scenario()
   })
 }
@@ -626,6 +630,35 @@ test "every car follows real time, even unattended" with scenarios {
     wait(4700ms)  // Reading each reply takes a tenth of a second.
     expect ask("bob", "LIVE").starts_with("time=5.0s ")
     expect ask("ann", "LIVE").starts_with("time=605.1s ")
+  })
+}
+
+test "one team's CLEAR and WAIT don't spoil another's drive" with scenarios {
+  with_three_bays(() => {
+    run("pat", ["BAY 1", "PLANT air_leak", "BAY 2", "PLANT air_leak"])
+    for (student, bay) in [("ann", 1), ("bob", 2), ("cy", 3)] { run(student, ["BAY {bay}"]) }
+    for line in the_drive {
+      run("ann", [line])
+      run("bob", ["CLEAR", "WAIT 7"])
+      expect answer_to("tool-2", "04") == "44"
+    }
+
+    expect is_leak_confirmed() and ask("ann", "CODES").contains("\n  first_seen time=144.9s ")
+    expect answer_to("tool-1", "03") == the_code
+    expect answer_to("tool-2", "03") == no_codes and answer_to("tool-3", "03") == no_codes
+    expect ask("bob", "LIVE").starts_with("time=42.0s ") and has_new_car("cy")
+  })
+}
+
+test "a scan tool stays with its port's bay when its adapter is reset" with scenarios {
+  with_three_bays(() => {
+    for bay in 1..=3 { run("ann", ["BAY {bay}", "START", "DRIVE {bay}", "WAIT 1"]) }
+    for bay in 1..=3 {
+      for reset in Reset.all {
+        for line in [reset.name, "ATE0"] { _ = answer_to("tool-{bay}", line) }
+        expect answer_to("tool-{bay}", "010D") == "41 0D 0{bay}"
+      }
+    }
   })
 }
 
@@ -739,16 +772,44 @@ test "the server won't start with a number of trips below one" with scenarios {
   })
 }
 
-fn expect_start_to_exit(flags: [Str], code: Int) {
+// `check` is given the moment before the server started.
+fn after_start(flags: [Str], check: fn(scenarios.Checkpoint)) {
   var settings: List<Str> = ["INSTRUCTORS=pat:an-Instructors-token", "--listen", "127.0.0.1:8090"]
   settings.extend(flags)
   scenarios.run(main, autostart: false, settings: settings, () => {
     since = checkpoint()
     scenarios.start([])
-    expect since.exit_codes() == [code]
+    check(since)
   })
 }
 
 test "the server won't start with a number of bays outside 1 to 40" with scenarios {
-  expect_start_to_exit(["--bays", each("0", "41", "-1", "2.5", "all", "")], 2)
+  count = each("0", "41", "-1", "2.5", "all", "")
+  after_start(["--bays", count], since => { expect since.exit_codes() == [2] })
+}
+
+test "the last bay's port can be 65535, and no more" with scenarios {
+  (first, codes) = each((65_533, List<Int>()), (65_534, [2]))
+  after_start(["--bays", "3", "--scan-tools", "127.0.0.1:{first}"], since => {
+    expect since.exit_codes() == codes
+  })
+}
+
+test "the server exits if one bay's port is in use" with scenarios {
+  // The third bay's port would be the one that the students connect to.
+  after_start(["--bays", "3", "--scan-tools", "127.0.0.1:8088"], since => {
+    expect since.exit_codes() == [1]
+  })
+}
+
+test "the server says where scan tools connect, and names the bay if there are several"
+    with scenarios {
+  (count, places) = each(
+    ("1", ["on 127.0.0.1:35000"][..]),
+    ("2", ["in bay 1 on 127.0.0.1:35000", "in bay 2 on 127.0.0.1:35001"][..]),
+  )
+  after_start(["--bays", count, "--scan-tools", "127.0.0.1:35000"], since => {
+    lines = since.output().lines().filter(line => line.contains("scan tools"))
+    expect lines.map(line => copy line) == places.map(place => "listening for scan tools {place}")
+  })
 }

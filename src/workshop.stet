@@ -15,6 +15,8 @@ pub fn new(count: BayCount, policy: Policy) -> SharedState<List<Bay>> {
   shared_state.new(List.filled(count, Bay(policy)))
 }
 
+pub fn numbers(count: BayCount) -> List<BayNumber> { List.filled_by(count, index => index + 1) }
+
 pub fn read_bay<R: Owned>(number: BayNumber, look: pure fn(Bay) -> R) -> R {
   shared_state.read(Workshop, bays => look(numbered(bays, number)))
 }
