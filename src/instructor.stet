@@ -2,8 +2,9 @@
 import net
 import server/auth_throttle
 import server/config
+import ./bay { Bay }
 import ./engine { Fault }
-import ./protocol { Order }
+import ./protocol { Change, Order }
 import ./refusal { Refusal }
 import ./workshop { BayNumber }
 
@@ -20,15 +21,27 @@ pub fn sign_in(socket: net.Conn, token: Str, tokens: config.Tokens) -> Instructo
 
 // Returns the lines of the reply.
 pub fn Instructor.carry_out(self, order: Order, own_bay: BayNumber?) -> List<Text> {
-  number = own_bay else fail Refusal.no_bay
   match order {
-    :plant(fault) => workshop.change_bay(number, bay => bay.car.plant(fault))
-    :repair(fault) => workshop.change_bay(number, bay => bay.car.repair(fault))
+    :change(change, :own_bay) => {
+      workshop.change_bay(own_bay else fail Refusal.no_bay, bay => apply(edit bay, change))
+      []
+    }
+    :change(change, :bays(numbers)) => {
+      workshop.change_bays(numbers, bay => apply(edit bay, change))
+      []
+    }
     :list_faults => {
+      number = own_bay else fail Refusal.no_bay
       planted = workshop.read_bay(number, bay => copy bay.car.engine.faults)
-      return Fault.all.filter(fault => planted.has(fault)).map(fault => "{fault.name}")
+      Fault.all.filter(fault => planted.has(fault)).map(fault => "{fault.name}")
     }
   }
+}
 
-  []
+fn apply(edit bay: Bay, change: Change) {
+  match change {
+    :plant(fault) => bay.car.plant(fault)
+    :repair(fault) => bay.car.repair(fault)
+    :reset => bay.reset()
+  }
 }

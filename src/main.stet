@@ -6,6 +6,7 @@ import net
 import tasks
 import server/config
 import server/listener
+import ./bay { Bay }
 import ./car { Car }
 import ./codes { Policy, TripCount }
 import ./instructor { Instructor }
@@ -14,9 +15,10 @@ import ./signals { ticks_per_second }
 import ./talk
 import ./workshop { BayCount, BayNumber, Workshop }
 
-// Only a signed-in instructor can plant or repair a fault.
+// Only a signed-in instructor can plant or repair a fault, or replace a car.
 claim never uses Car.plant except [Instructor.carry_out]
 claim never uses Car.repair except [Instructor.carry_out]
+claim never uses Bay.reset except [Instructor.carry_out]
 
 // Simulates a car and its engine computer. Set INSTRUCTORS to NAME:TOKEN, with commas for several.
 data Options is cli.Cli {
@@ -44,7 +46,7 @@ fn serve_people(
   bay_count: BayCount,
   is_stepped: Bool,
 ) {
-  claim never uses Car.new  // A new car would have lost its faults and its codes.
+  claim never uses Car.new except [Bay.reset]  // A new car has lost its faults and its codes.
 
   has_listened = listener.serve(
     address.host,

@@ -594,7 +594,7 @@ test "with several bays, a connection begins in none" with scenarios {
 
     expect ask("ann", "DRIVE 181") == usage and ask("ann", "FAULTS") == forbidden
     expect ask("ann", "HELP").starts_with("BAY [NUMBER]      move to this bay")
-    for line in ["FAULTS", "PLANT air_leak", "REPAIR air_leak"] {
+    for line in ["FAULTS", "RESET", "PLANT air_leak", "REPAIR air_leak"] {
       expect ask("pat", line) == no_bay
     }
 
@@ -635,7 +635,7 @@ test "every car follows real time, even unattended" with scenarios {
 
 test "one team's CLEAR and WAIT don't spoil another's drive" with scenarios {
   with_three_bays(() => {
-    run("pat", ["BAY 1", "PLANT air_leak", "BAY 2", "PLANT air_leak"])
+    run("pat", ["PLANT air_leak 1 2"])
     for (student, bay) in [("ann", 1), ("bob", 2), ("cy", 3)] { run(student, ["BAY {bay}"]) }
     for line in the_drive {
       run("ann", [line])
@@ -659,6 +659,65 @@ test "a scan tool stays with its port's bay when its adapter is reset" with scen
         expect answer_to("tool-{bay}", "010D") == "41 0D 0{bay}"
       }
     }
+  })
+}
+
+test "an order that names bays acts on just those, wherever the instructor is" with scenarios {
+  with_three_bays(() => {
+    run("pat", ["BAY 1", "PLANT misfire_3 ALL", "REPAIR misfire_3 2", "PLANT air_leak 3 2 3"])
+    expect ask("pat", "BAY") == "bay=1/3\nOK\n"
+    for index, faults in ["misfire_3", "air_leak", "air_leak\nmisfire_3"] {
+      run("pat", ["BAY {index + 1}"])
+      expect ask("pat", "FAULTS") == "{faults}\nOK\n"
+    }
+  })
+}
+
+test "an order with a wrong bay, or from a student, changes no bay" with scenarios {
+  with_three_bays(() => {
+    run("ann", ["BAY 1", "WAIT 1"])
+    for line in [
+      "PLANT air_leak 1 4",
+      "PLANT air_leak all 1",
+      "PLANT all",
+      "RESET 0",
+      "RESET 1 x",
+    ] {
+      expect ask("pat", line) == usage
+    }
+
+    for line in ["RESET", "RESET all", "PLANT air_leak 2"] { expect ask("ann", line) == forbidden }
+    expect ask("ann", "RESET 4") == usage and ask("ann", "LIVE").starts_with("time=1.0s ")
+    for bay in 1..=3 { run("pat", ["BAY {bay}", "FAULTS"]) }
+  })
+}
+
+test "RESET replaces one bay's moving car, and keeps its clients and the numbers of trips"
+    with scenarios {
+  with_three_bays(["--confirm-trips", "1"], () => {
+    run("pat", ["PLANT air_leak all"])
+    for (student, bay) in [("ann", 1), ("bob", 2)] {
+      run(student, ["BAY {bay}"])
+      run(student, the_drive)
+      run(student, ["START", "DRIVE 50", "WAIT 10"])
+    }
+
+    expect answer_to("tool-2", "03") == the_code
+    run("pat", each(["RESET 2"][..], ["BAY 2", "RESET"][..]))
+    expect has_new_car("bob") and answer_to("tool-2", "03") == no_codes
+    expect ask("ann", "LIVE").contains(" speed=50km/h ") and is_leak_confirmed()
+
+    run("pat", ["PLANT misfire_2 2"])
+    run("bob", ["START", "WAIT 30", "STOP"])
+    expect ask("bob", "CODES").starts_with("P0302 status=confirmed ")
+  })
+}
+
+test "a new car follows real time from 0" with scenarios {
+  with_flags([], () => {
+    run("pat", ["INSTRUCTOR {token}", "WAIT 600", "RESET"])
+    wait(2s)  // Reading the last reply took another tenth of a second.
+    expect ask("ann", "LIVE").starts_with("time=2.1s ")
   })
 }
 

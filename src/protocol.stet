@@ -23,6 +23,7 @@ table Verb   | arguments: Str | purpose: Str {
   plant      | "FAULT"        | "instructor: give the car a fault"
   repair     | "FAULT"        | "instructor: repair a fault"
   faults     | ""             | "instructor: list the planted faults"
+  reset      | ""             | "instructor: give the bay a new car"
   help       | ""             | "show this list"
   quit       | ""             | "disconnect"
 }
@@ -51,7 +52,9 @@ pub type Action =
 pub type Query = live | tests | codes
 
 // What only the instructor can ask for.
-pub type Order = plant(Fault) | repair(Fault) | list_faults
+pub type Order = change(Change, Target) | list_faults
+pub type Change = plant(Fault) | repair(Fault) | reset
+pub type Target = own_bay | bays(List<BayNumber>)
 
 pub fn parse(line: [u8], bay_count: BayCount) -> Request fails Refusal {
   text = (line.utf8() else fail Refusal.unknown).trim()
@@ -61,7 +64,8 @@ pub fn parse(line: [u8], bay_count: BayCount) -> Request fails Refusal {
 }
 
 fn parse_arguments(verb: Verb, arguments: Str, bay_count: BayCount) -> Request? {
-  match (verb, arguments.words().list()) {
+  words = arguments.words().list()
+  match (verb, words[..]) {
     (:bay, []) => :show_bay
     (:bay, [number]) => :enter_bay(try parse_bay(number, bay_count))
     (:start, []) => :action(:start)
@@ -76,12 +80,30 @@ fn parse_arguments(verb: Verb, arguments: Str, bay_count: BayCount) -> Request? 
     (:actuate, [name]) => :action(:actuate(try Actuator.from_name(name.lower_ascii())))
     (:release, []) => :action(:release)
     (:instructor, [_, ..]) => :sign_in(arguments)  // A token may have spaces in it.
-    (:plant, [fault]) => :order(:plant(try Fault.from_name(fault.lower_ascii())))
-    (:repair, [fault]) => :order(:repair(try Fault.from_name(fault.lower_ascii())))
+    (:plant, [fault, ..]) => parse_change(:plant(try parse_fault(fault)), words[1..], bay_count)
+    (:repair, [fault, ..]) => parse_change(:repair(try parse_fault(fault)), words[1..], bay_count)
+    (:reset, _) => parse_change(:reset, words, bay_count)
     (:faults, []) => :order(:list_faults)
     (:help, []) => :help
     (:quit, []) => :quit
     else => none
+  }
+}
+
+fn parse_fault(word: Str) -> Fault? { Fault.from_name(word.lower_ascii()) }
+
+fn parse_change(change: Change, words: [Str], bay_count: BayCount) -> Request? {
+  :order(:change(change, try parse_target(words, bay_count)))
+}
+
+fn parse_target(words: [Str], bay_count: BayCount) -> Target? {
+  match words {
+    [] => :own_bay
+    [word] if word.lower_ascii() == "all" => :bays(workshop.numbers(bay_count))
+    else => {
+      bays = words.filter_map(word => parse_bay(word, bay_count))
+      if bays.size == words.size { :bays(bays) } else { none }
+    }
   }
 }
 
@@ -96,6 +118,7 @@ pub fn help() -> List<Text> {
   commands + [
     "ACTUATOR is one of: {Actuator.all.map(actuator => actuator.name).join(" ")}",
     "FAULT is one of: {Fault.all.map(fault => fault.name).join(" ")}",
+    "PLANT, REPAIR and RESET may end with bay numbers, or with all, to act on those bays",
   ]
 }
 
@@ -105,7 +128,10 @@ expect parse("DRIVE -1", 1) fails :usage
 expect parse("DRIVE 99999999999999999999", 1) fails :usage
 expect parse("WAIT 0", 1) fails :usage
 expect parse("START now", 1) fails :usage
-expect parse("plant Misfire_4", 1) == :order(:plant(:misfire_4))
+expect parse("plant Misfire_4", 1) == :order(:change(:plant(:misfire_4), :own_bay))
+expect parse("REPAIR air_leak 5 2", 5) == :order(:change(:repair(:air_leak), :bays([5, 2])))
+expect parse("reset All", 3) == :order(:change(:reset, :bays([1, 2, 3])))
+expect parse("RESET all all", 3) fails :usage
 expect parse("PLANT misfire_5", 1) fails :usage
 expect parse("FLY", 1) fails :unknown
 expect parse([0xff], 1) fails :unknown

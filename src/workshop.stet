@@ -26,6 +26,15 @@ pub fn change_bay<R: Owned, E>(number: BayNumber, work: pure fn(edit Bay) -> R f
   shared_state.change(Workshop, (bays, _) => work(edit numbered(edit bays, number)))
 }
 
+// Changes all of these bays at once, and each just once.
+pub fn change_bays(chosen: [BayNumber], work: pure fn(edit Bay)) {
+  shared_state.change(Workshop, (bays, _) => {
+    for index, edit bay in bays {
+      if chosen.any(number => number == index + 1) { work(edit bay) }
+    }
+  })
+}
+
 pub fn tick() {
   shared_state.change(Workshop, (bays, _) => {
     for edit bay in bays { bay.car.tick() }
