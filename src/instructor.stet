@@ -6,6 +6,7 @@ import ./bay { Bay }
 import ./engine { Fault }
 import ./protocol { Change, Order }
 import ./refusal { Refusal }
+import ./self_tests { SelfTest }
 import ./workshop { BayNumber }
 
 // Only `sign_in` can make one.
@@ -32,9 +33,11 @@ pub fn Instructor.carry_out(self, order: Order, own_bay: BayNumber?) -> List<Tex
     }
     :list_faults => {
       number = own_bay else fail Refusal.no_bay
-      planted = workshop.read_bay(number, bay => copy bay.car.engine.faults)
-      Fault.all.filter(fault => planted.has(fault)).map(fault => "{fault.name}")
+      workshop.read_bay(number, bay => names(bay.car.engine.faults))
     }
+    :list_bays => workshop.read_bays(bays => {
+      List.filled_by(bays.size, index => "bay={index + 1} {summary(bays[index])}")
+    })
   }
 }
 
@@ -44,4 +47,18 @@ fn apply(edit bay: Bay, change: Change) {
     :repair(fault) => bay.car.repair(fault)
     :reset => bay.reset()
   }
+}
+
+fn summary(bay: Bay) -> Text {
+  diagnostics = bay.car.computer.diagnostics
+  codes = SelfTest.all.filter(test => diagnostics.record(test).is_open()).map(test => "{test.code}")
+  "faults={listed(names(bay.car.engine.faults))} codes={listed(codes)}"
+}
+
+fn names(faults: Set<Fault>) -> List<Text> {
+  Fault.all.filter(fault => faults.has(fault)).map(fault => "{fault.name}")
+}
+
+fn listed(items: [Text]) -> Text {
+  if items.is_empty() { "none" } else { items.join(",") }
 }

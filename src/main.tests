@@ -585,6 +585,8 @@ fn has_new_car(student: Str) -> Bool {
     and live.ends_with(" lamp=off actuator=none\nOK\n")
 }
 
+fn bay_line(bay: Int) -> Text { ask("pat", "BAYS").lines()[bay - 1] }
+
 test "with several bays, a connection begins in none" with scenarios {
   with_three_bays(() => {
     expect ask("ann", "BAY") == "bay=none/3\nOK\n"
@@ -686,9 +688,12 @@ test "an order with a wrong bay, or from a student, changes no bay" with scenari
       expect ask("pat", line) == usage
     }
 
-    for line in ["RESET", "RESET all", "PLANT air_leak 2"] { expect ask("ann", line) == forbidden }
+    for line in ["RESET", "RESET all", "PLANT air_leak 2", "BAYS"] {
+      expect ask("ann", line) == forbidden
+    }
+
     expect ask("ann", "RESET 4") == usage and ask("ann", "LIVE").starts_with("time=1.0s ")
-    for bay in 1..=3 { run("pat", ["BAY {bay}", "FAULTS"]) }
+    for bay in 1..=3 { expect bay_line(bay) == "bay={bay} faults=none codes=none" }
   })
 }
 
@@ -718,6 +723,24 @@ test "a new car follows real time from 0" with scenarios {
     run("pat", ["INSTRUCTOR {token}", "WAIT 600", "RESET"])
     wait(2s)  // Reading the last reply took another tenth of a second.
     expect ask("ann", "LIVE").starts_with("time=2.1s ")
+  })
+}
+
+test "BAYS lists each bay's faults, and its pending and confirmed codes in order" with scenarios {
+  with_three_bays(["--confirm-trips", "1", "--heal-trips", "1"], () => {
+    run("pat", ["PLANT misfire_4 2 3", "PLANT air_leak 2"])
+    for bay in [2, 3] { run("ann", ["BAY {bay}", "START", "WAIT 5", "STOP"]) }
+    run("pat", ["REPAIR misfire_4 3", "PLANT misfire_1 2"])
+    run("ann", ["START", "WAIT 5", "STOP"])
+    expect ask("ann", "CODES").starts_with("P0304 status=healed ")
+    run("ann", ["BAY 2", "START", "WAIT 5"])
+    expect ask("pat", "BAYS").lines() == [
+      "bay=1 faults=none codes=none",
+      "bay=2 faults=air_leak,misfire_1,misfire_4 codes=P0301,P0304",
+      "bay=3 faults=none codes=none",
+      "OK",
+    ]
+    expect ask("pat", "BAYS 1") == usage
   })
 }
 

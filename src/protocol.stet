@@ -24,6 +24,7 @@ table Verb   | arguments: Str | purpose: Str {
   repair     | "FAULT"        | "instructor: repair a fault"
   faults     | ""             | "instructor: list the planted faults"
   reset      | ""             | "instructor: give the bay a new car"
+  bays       | ""             | "instructor: list every bay's faults and codes"
   help       | ""             | "show this list"
   quit       | ""             | "disconnect"
 }
@@ -52,7 +53,7 @@ pub type Action =
 pub type Query = live | tests | codes
 
 // What only the instructor can ask for.
-pub type Order = change(Change, Target) | list_faults
+pub type Order = change(Change, Target) | list_faults | list_bays
 pub type Change = plant(Fault) | repair(Fault) | reset
 pub type Target = own_bay | bays(List<BayNumber>)
 
@@ -84,6 +85,7 @@ fn parse_arguments(verb: Verb, arguments: Str, bay_count: BayCount) -> Request? 
     (:repair, [fault, ..]) => parse_change(:repair(try parse_fault(fault)), words[1..], bay_count)
     (:reset, _) => parse_change(:reset, words, bay_count)
     (:faults, []) => :order(:list_faults)
+    (:bays, []) => :order(:list_bays)
     (:help, []) => :help
     (:quit, []) => :quit
     else => none

@@ -21,6 +21,10 @@ pub fn read_bay<R: Owned>(number: BayNumber, look: pure fn(Bay) -> R) -> R {
   shared_state.read(Workshop, bays => look(numbered(bays, number)))
 }
 
+pub fn read_bays<R: Owned>(look: pure fn([Bay]) -> R) -> R {
+  shared_state.read(Workshop, bays => look(bays))
+}
+
 pub fn change_bay<R: Owned, E>(number: BayNumber, work: pure fn(edit Bay) -> R fails E) -> R
     fails E {
   shared_state.change(Workshop, (bays, _) => work(edit numbered(edit bays, number)))
