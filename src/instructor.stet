@@ -52,7 +52,9 @@ fn apply(edit bay: Bay, change: Change) {
 fn summary(bay: Bay) -> Text {
   diagnostics = bay.car.computer.diagnostics
   codes = SelfTest.all.filter(test => diagnostics.record(test).is_open()).map(test => "{test.code}")
-  "faults={listed(names(bay.car.engine.faults))} codes={listed(codes)}"
+  line = "faults={listed(names(bay.car.engine.faults))} codes={listed(codes)}"
+  answer = bay.answer else return line
+  "{line} answer={listed(names(answer.faults))} mark={answer.mark.name}"
 }
 
 fn names(faults: Set<Fault>) -> List<Text> {

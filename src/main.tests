@@ -590,7 +590,7 @@ fn bay_line(bay: Int) -> Text { ask("pat", "BAYS").lines()[bay - 1] }
 test "with several bays, a connection begins in none" with scenarios {
   with_three_bays(() => {
     expect ask("ann", "BAY") == "bay=none/3\nOK\n"
-    for line in ["LIVE", "TESTS", "CODES", "CLEAR", "WAIT 5", "STOP", "RELEASE"] {
+    for line in ["LIVE", "TESTS", "CODES", "CLEAR", "WAIT 5", "STOP", "RELEASE", "ANSWER none"] {
       expect ask("ann", line) == no_bay
     }
 
@@ -704,17 +704,20 @@ test "RESET replaces one bay's moving car, and keeps its clients and the numbers
     for (student, bay) in [("ann", 1), ("bob", 2)] {
       run(student, ["BAY {bay}"])
       run(student, the_drive)
-      run(student, ["START", "DRIVE 50", "WAIT 10"])
+      run(student, ["ANSWER air_leak", "START", "DRIVE 50", "WAIT 10"])
     }
 
     expect answer_to("tool-2", "03") == the_code
     run("pat", each(["RESET 2"][..], ["BAY 2", "RESET"][..]))
     expect has_new_car("bob") and answer_to("tool-2", "03") == no_codes
     expect ask("ann", "LIVE").contains(" speed=50km/h ") and is_leak_confirmed()
+    expect bay_line(1) == "bay=1 faults=air_leak codes=P0171 answer=air_leak mark=right"
+    expect bay_line(2) == "bay=2 faults=none codes=none"
 
     run("pat", ["PLANT misfire_2 2"])
     run("bob", ["START", "WAIT 30", "STOP"])
     expect ask("bob", "CODES").starts_with("P0302 status=confirmed ")
+    run("bob", ["ANSWER misfire_2"])
   })
 }
 
@@ -741,6 +744,64 @@ test "BAYS lists each bay's faults, and its pending and confirmed codes in order
       "OK",
     ]
     expect ask("pat", "BAYS 1") == usage
+  })
+}
+
+// ## Handing in
+
+const answered = "ERR answered: this bay has already handed in its answer\n"
+
+test "an answer is marked by the planted faults, whatever the codes say" with scenarios {
+  with_three_bays(() => {
+    run("pat", ["PLANT misfire_3 all", "REPAIR misfire_3 1", "PLANT air_leak 2 3 3"])
+    run("ann", ["BAY 2", "START", "WAIT 30"])
+    before = student_view()
+    run("ann", ["ANSWER misfire_3"])
+    expect student_view() == before
+    run("bob", ["BAY 3", "answer MISFIRE_3 air_leak misfire_3"])
+    expect ask("pat", "BAYS").lines() == [
+      "bay=1 faults=none codes=none",
+      "bay=2 faults=air_leak,misfire_3 codes=P0303 answer=misfire_3 mark=wrong",
+      "bay=3 faults=air_leak,misfire_3 codes=none answer=air_leak,misfire_3 mark=right",
+      "OK",
+    ]
+  })
+}
+
+test "a bay answers once, and its mark stays when the faults change" with scenarios {
+  with_three_bays(() => {
+    run("ann", ["BAY 1"])
+    for line in ["ANSWER", "ANSWER none air_leak", "ANSWER air_leak none", "ANSWER P0171"] {
+      expect ask("ann", line) == usage
+    }
+
+    run("ann", ["ANSWER none"])
+    run("pat", ["PLANT lazy_sensor 1", "BAY 1"])
+    run("bob", ["BAY 1", "CLEAR"])
+    for who in ["bob", "ann", "pat"] { expect ask(who, "ANSWER lazy_sensor") == answered }
+    expect ask("bob", "ANSWER P0133") == usage and ask("bob", "BAY") == "bay=1/3\nOK\n"
+    expect bay_line(1) == "bay=1 faults=lazy_sensor codes=none answer=none mark=right"
+  })
+}
+
+test "when several students answer for a bay at once, the one that's accepted is kept"
+    with scenarios {
+  with_three_bays(() => {
+    guesses = ["none", "air_leak", "misfire_1"]
+    for guess in guesses { run(guess, ["BAY 2"]) }
+    replies = simulate(only: [], () => tasks.map(guesses, guess => ask(guess, "ANSWER {guess}")))
+    expect replies.sorted() == [answered, answered, "OK\n"]
+    first = replies.find("OK\n") else panic("no answer was accepted")
+    expect bay_line(2).contains(" answer={guesses[first]} ")
+  })
+}
+
+test "HELP lists the commands for bays and answers" with scenarios {
+  with_server(() => {
+    help = ask("ann", "HELP").lines()
+    for verb in ["BAY", "ANSWER", "RESET", "BAYS"] {
+      expect help.count(line => line.starts_with("{verb} ")) == 1
+    }
   })
 }
 

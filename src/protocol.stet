@@ -19,12 +19,13 @@ table Verb   | arguments: Str | purpose: Str {
   clear      | ""             | "erase the codes, the self-tests' results and the fuel trims"
   actuate    | "ACTUATOR"     | "for ten seconds, force an output on, or cut the pump or an injector"
   release    | ""             | "end an actuator test early"
+  answer     | "FAULT..."     | "hand in the bay's one diagnosis: all of its faults, or none"
   instructor | "TOKEN"        | "sign in as the instructor"
   plant      | "FAULT"        | "instructor: give the car a fault"
   repair     | "FAULT"        | "instructor: repair a fault"
   faults     | ""             | "instructor: list the planted faults"
-  reset      | ""             | "instructor: give the bay a new car"
-  bays       | ""             | "instructor: list every bay's faults and codes"
+  reset      | ""             | "instructor: give the bay a new car, and erase its answer"
+  bays       | ""             | "instructor: list every bay's faults, codes, answer and mark"
   help       | ""             | "show this list"
   quit       | ""             | "disconnect"
 }
@@ -32,6 +33,7 @@ table Verb   | arguments: Str | purpose: Str {
 pub type Request =
   | action(Action)
   | query(Query)
+  | hand_in(Set<Fault>)
   | enter_bay(BayNumber)
   | show_bay
   | sign_in(token: Text)
@@ -80,6 +82,7 @@ fn parse_arguments(verb: Verb, arguments: Str, bay_count: BayCount) -> Request? 
     (:clear, []) => :action(:clear_codes)
     (:actuate, [name]) => :action(:actuate(try Actuator.from_name(name.lower_ascii())))
     (:release, []) => :action(:release)
+    (:answer, [_, ..]) => :hand_in(try parse_answer(words))
     (:instructor, [_, ..]) => :sign_in(arguments)  // A token may have spaces in it.
     (:plant, [fault, ..]) => parse_change(:plant(try parse_fault(fault)), words[1..], bay_count)
     (:repair, [fault, ..]) => parse_change(:repair(try parse_fault(fault)), words[1..], bay_count)
@@ -93,6 +96,12 @@ fn parse_arguments(verb: Verb, arguments: Str, bay_count: BayCount) -> Request? 
 }
 
 fn parse_fault(word: Str) -> Fault? { Fault.from_name(word.lower_ascii()) }
+
+fn parse_answer(words: [Str]) -> Set<Fault>? {
+  if words.all(word => word.lower_ascii() == "none") { return Set<Fault>() }
+  faults = words.filter_map(word => parse_fault(word))
+  if faults.size == words.size { Set.of(faults) } else { none }
+}
 
 fn parse_change(change: Change, words: [Str], bay_count: BayCount) -> Request? {
   :order(:change(change, try parse_target(words, bay_count)))
@@ -135,6 +144,7 @@ expect parse("REPAIR air_leak 5 2", 5) == :order(:change(:repair(:air_leak), :ba
 expect parse("reset All", 3) == :order(:change(:reset, :bays([1, 2, 3])))
 expect parse("RESET all all", 3) fails :usage
 expect parse("PLANT misfire_5", 1) fails :usage
+expect parse("ANSWER None none", 1) == :hand_in(Set())
 expect parse("FLY", 1) fails :unknown
 expect parse([0xff], 1) fails :unknown
 expect parse("bay 40", 40) == :enter_bay(40)

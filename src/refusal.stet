@@ -11,6 +11,7 @@ pub table Refusal | disconnects: Bool | explanation: Str {
   usage           | false             | "the arguments are wrong; send HELP"
   forbidden       | false             | "only the instructor may do that"
   no_bay          | false             | "this connection isn't in a bay; send BAY and a number"
+  answered        | false             | "this bay has already handed in its answer"
   running         | false             | "the engine is already running"
   not_running     | false             | "the engine isn't running"
   moving          | false             | "the car is moving"

@@ -56,6 +56,10 @@ fn respond(line: [u8], socket: net.Conn, tokens: config.Tokens, edit session: Se
     :query(query) => {
       accept(workshop.read_bay(session.own_bay(), bay => reports.answer(bay.car, query)))
     }
+    :hand_in(faults) => {
+      workshop.change_bay(session.own_bay(), bay => bay.hand_in(faults))
+      accept([])
+    }
     :enter_bay(number) => {
       session.bay = number
       accept([])

@@ -1,0 +1,17 @@
+fn faults_in(bits: Int) -> Set<Fault> {
+  Set.of(Fault.all.filter(fault => (bits >> Int(fault)) % 2 == 1))
+}
+
+test "of all the answers to any mix of faults, just that mix is right" {
+  for planted in 0..64 {
+    for named in 0..64 {
+      var bay = Bay(Policy { confirm_trips: 2, heal_trips: 3 })
+      for fault in Fault.all.reversed() {
+        if faults_in(planted).has(fault) { bay.car.plant(fault) }
+      }
+
+      bay.hand_in(faults_in(named))
+      expect bay.answer?.mark == if named == planted { :right } else { :wrong }
+    }
+  }
+}
