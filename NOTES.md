@@ -72,6 +72,8 @@ The rules about a car hold in every bay.
   unless that was a reset.
 - The scan tools' port ignores spaces, tabs, line feeds and NULs, and no other byte. An unknown `AT`,
   `ST` or `VT` command, a lone digit or a line of DELs gets `?` and keeps the connection.
+- However many bays there are, their scan tools' ports share about half of the connections that the
+  machine has room for, and the text port keeps the rest.
 - A connection is closed after a line that isn't a command, a wrong token, an hour of silence, or a
   line of over 1,024 bytes (256 from a scan tool).
 - On either port, a shutdown waits a few seconds for a request that has begun, and not at all for a

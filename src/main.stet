@@ -70,13 +70,21 @@ fn scan_ports(first: net.Port, bay_count: BayCount) -> List<(BayNumber, net.Port
   })
 }
 
+// Left alone, every port gets an equal share of the connections that fit, which with many bays may
+// be too few for the students. So the scan tools' ports split the half that a single one gets.
+fn scan_options(bay_count: BayCount) -> listener.Options {
+  if bay_count == 1 { return talk.options }
+  share = talk.options.effective_max_connections() / (2 * bay_count)
+  listener.Options { ..talk.options, max_connections: max(share, 1) }
+}
+
 fn serve_scan_tools(address: net.Address, port: net.Port, bay: BayNumber, bay_count: BayCount) {
   claim never uses Car.new
 
   has_listened = listener.serve(
     address.host,
     port,
-    talk.options,
+    scan_options(bay_count),
     opened => if bay_count == 1 {
       Console.line("listening for scan tools on {address.line_with_port(opened)}")
     } else {

@@ -832,6 +832,17 @@ test "a shutdown doesn't wait for tools that end their lines with CR LF or CR NU
   })
 }
 
+test "a shutdown doesn't wait for a tool in each of 40 bays" with scenarios {
+  with_flags(["--bays", "40", "--scan-tools", "127.0.0.1:35000"], () => {
+    for bay in 1..=40 {
+      connect_tool("tool-{bay}", bay)
+      expect answer_to("tool-{bay}", "03") == no_codes
+    }
+
+    expect_quick_exit()
+  })
+}
+
 table Port  | number: net.Port | line_end: Str | ignored: Str | request: Str | max_line_size: Int {
   people    | 8090             | "\n"          | " \t\r\u{c}" | "LIVE"       | 1_024
   scan_tool | 35000            | "\r"          | " \t\n\u{0}" | "010D"       | 256
