@@ -805,6 +805,129 @@ test "HELP lists the commands for bays and answers" with scenarios {
   })
 }
 
+// ## What a team mustn't learn or suffer
+
+test "no reply to a student depends on the mark, or on whether an answer names a fault"
+    with scenarios {
+  with_three_bays(() => {
+    // The same answer is right in bay 1, and wrong in the others.
+    run("pat", ["PLANT air_leak 1 2", "PLANT misfire_1 2"])
+    told = [1, 2, 3].map(bay => {
+      run("ann", ["BAY {bay}", "ANSWER air_leak"])
+      connect_tool("tool", bay)
+      Fault.all.map(fault => ask("ann", "ANSWER {fault.name}"))
+        + [ask("ann", "BAYS")]
+        + replies_at_rest()
+    })
+
+    expect told[0] == told[1] and told[0] == told[2]
+  })
+}
+
+type OneOfThree = Int where 1 <= it <= 3
+type Guess = List<Fault> where it.size <= 2
+
+type BayStep =
+  | take_trip
+  | drive_off
+  | cut_pump
+  | clear
+  | clear_by_tool
+  | answer(Guess)
+  | plant(Fault)
+  | repair(Fault)
+  | reset
+
+type BaySteps = List<(OneOfThree, BayStep)> where it.size <= 12
+
+// What BAYS should say of a bay, apart from its codes.
+type BayModel { planted: List<Fault> = [], answer: Text = "" }
+
+fn in_order(faults: [Fault]) -> Text {
+  if faults.is_empty() { return "none" }
+  Fault.all.filter(fault => faults.has(fault)).map(fault => fault.name).join(",")
+}
+
+fn take_bay_step(bay: OneOfThree, step: BayStep, edit model: BayModel) {
+  team = "team-{bay}"
+  match step {
+    :take_trip => for line in ["START", "WAIT 6", "STOP"] { _ = ask(team, line) }
+    :drive_off => for line in ["START", "DRIVE 50", "WAIT 6"] { _ = ask(team, line) }
+    :cut_pump => for line in ["ACTUATE fuel_pump", "WAIT 4"] { _ = ask(team, line) }
+    :clear => run(team, ["CLEAR"])
+    :clear_by_tool => expect answer_to("tool-{bay}", "04") == "44"
+    :answer(guess) => {
+      words = if guess.is_empty() { "none" } else { guess.map(fault => fault.name).join(" ") }
+      expect ask(team, "ANSWER {words}") == if model.answer.is_empty() { "OK\n" } else { answered }
+      mark = if in_order(guess) == in_order(model.planted) { "right" } else { "wrong" }
+      if model.answer.is_empty() { model.answer = " answer={in_order(guess)} mark={mark}" }
+    }
+    :plant(fault) => {
+      run("pat", ["PLANT {fault.name} {bay}"])
+      model.planted.push(fault)
+    }
+    :repair(fault) => {
+      run("pat", ["REPAIR {fault.name} {bay}"])
+      model.planted.retain(other => other != fault)
+    }
+    :reset => {
+      run("pat", ["RESET {bay}"])
+      model = BayModel {}
+      expect has_new_car(team)
+    }
+  }
+}
+
+fn view_of(bay: Int) -> List<Text> {
+  ["BAY", "LIVE", "TESTS", "CODES"].map(line => ask("team-{bay}", line))
+    + ["0101", "010C", "03", "07"].map(line => answer_to("tool-{bay}", line))
+    + [bay_line(bay)]
+}
+
+test "whatever is done to one bay, the others stay as they were" (steps: BaySteps) with scenarios {
+  with_three_bays(["--confirm-trips", "1"], () => {
+    // Each bay has a code to lose.
+    run("pat", ["PLANT misfire_1 all"])
+    for bay in 1..=3 { run("team-{bay}", ["BAY {bay}", "START", "WAIT 6"]) }
+
+    var models = List.filled(3, BayModel { planted: [:misfire_1] }), views = [1, 2, 3].map(view_of)
+    for (bay, step) in steps {
+      edit model = models[bay - 1]
+      take_bay_step(bay, step, edit model)
+      views[bay - 1] = view_of(bay)
+      expect [1, 2, 3].map(view_of) == views
+
+      codes = ask("team-{bay}", "CODES")
+        .lines()
+        .filter(line => line.contains("=pending ") or line.contains("=confirmed "))
+        .map(line => copy line.first_bytes(5))
+      expect bay_line(bay)
+        == "bay={bay} faults={in_order(model.planted)}"
+          + " codes={if codes.is_empty() { "none" } else { codes.join(",") }}{model.answer}"
+    }
+  })
+}
+
+test "teams that work at the same time each get their own result" with scenarios {
+  with_three_bays(() => {
+    run("pat", ["PLANT air_leak 1 3", "PLANT misfire_2 2"])
+    _ = simulate(only: [], () => tasks.map([1, 2, 3], bay => {
+      team = "team-{bay}"
+      run(team, ["BAY {bay}"])
+      run(team, the_drive)
+      if bay == 3 { expect answer_to("tool-3", "04") == "44" }
+      run(team, ["ANSWER air_leak"])
+    }))
+
+    expect ask("pat", "BAYS").lines() == [
+      "bay=1 faults=air_leak codes=P0171 answer=air_leak mark=right",
+      "bay=2 faults=misfire_2 codes=P0302 answer=air_leak mark=wrong",
+      "bay=3 faults=air_leak codes=none answer=air_leak mark=right",
+      "OK",
+    ]
+  })
+}
+
 // ## Shutting down
 
 fn expect_quick_exit() {
