@@ -10,12 +10,30 @@ pub type Mark = right | wrong
 pub data Answer { faults: Set<Fault>, mark: Mark }
 
 pub type Bay { pub car: Car, pub readonly answer: Answer? = none }
+  // An answer and its mark stay until the bay is reset.
+  claim every method except [reset] {
+    if old @answer is not none { identical(@answer, old @answer) }
+  }
 
 pub fn Bay.new(policy: Policy) -> Bay { Bay { car: Car(policy) } }
 
 pub fn Bay.hand_in(edit self, faults: Set<Fault>) {
+  // Whether and why it's refused says nothing about the faults or the mark.
+  claim if old @answer is none { succeeds } else { fails Refusal.answered }
+  claim identical(@car, old @car)
+
+  // It's right exactly if it misses no planted fault and names no other.
+  claim if succeeds {
+    is_exact = every fault: Fault { faults.has(fault) == @car.engine.faults.has(fault) }
+    @answer is some(answer) and answer.faults == faults and (answer.mark is :right) == is_exact
+  }
+
   if @answer is not none { fail Refusal.answered }
   @answer = Answer { faults, mark: if faults == @car.engine.faults { :right } else { :wrong } }
 }
 
-pub fn Bay.reset(edit self) { self = Bay(@car.computer.policy) }
+pub fn Bay.reset(edit self) {
+  claim identical(@car, Car(old @car.computer.policy)) and @answer is none
+
+  self = Bay(@car.computer.policy)
+}

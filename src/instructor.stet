@@ -22,6 +22,15 @@ pub fn sign_in(socket: net.Conn, token: Str, tokens: config.Tokens) -> Instructo
 
 // Returns the lines of the reply.
 pub fn Instructor.carry_out(self, order: Order, own_bay: BayNumber?) -> List<Text> {
+  // An order changes the bays that it names, or else the connection's own.
+  claim before workshop.change_bays(numbers, _) {
+    order is :change(_, :bays(named)) and numbers == named
+  }
+
+  claim before workshop.change_bay(number, _) {
+    order is :change(_, :own_bay) and own_bay == number
+  }
+
   match order {
     :change(change, :own_bay) => {
       workshop.change_bay(own_bay else fail Refusal.no_bay, bay => apply(edit bay, change))
@@ -42,6 +51,11 @@ pub fn Instructor.carry_out(self, order: Order, own_bay: BayNumber?) -> List<Tex
 }
 
 fn apply(edit bay: Bay, change: Change) {
+  // The team can watch a repaired car heal, and keeps its mark.
+  claim if change is not :reset {
+    identical(bay.answer, old bay.answer) and identical(bay.car.computer, old bay.car.computer)
+  }
+
   match change {
     :plant(fault) => bay.car.plant(fault)
     :repair(fault) => bay.car.repair(fault)

@@ -29,6 +29,10 @@ type Adapter {
 pub fn handle_connection(edit connection: listener.Connection, bay: BayNumber) {
   claim never uses Workshop except [Adapter.ask_car]
 
+  // A tool reaches just its port's bay.
+  claim never uses Workshop except [workshop.change_bay]
+  claim before workshop.change_bay(number, _) { number == bay }
+
   var adapter = Adapter {}
   loop {
     blanks = idle.read_blanks(edit connection, blank, max_line_size)

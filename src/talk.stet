@@ -11,7 +11,7 @@ import ./instructor { Instructor }
 import ./protocol { Action }
 import ./refusal { Refusal }
 import ./reports
-import ./workshop { BayCount, BayNumber }
+import ./workshop { BayCount, BayNumber, Workshop }
 
 const max_line_size = 1_024
 const blank = ascii_set(" \t\r\u{c}")
@@ -48,6 +48,11 @@ pub fn handle_connection(
 }
 
 fn respond(line: [u8], socket: net.Conn, tokens: config.Tokens, edit session: Session) -> Reply {
+  // Apart from the instructor's orders, a command reaches just the connection's own bay.
+  claim never uses Workshop except [workshop.read_bay, workshop.change_bay, Instructor.carry_out]
+  claim before workshop.read_bay(number, _) { old session.bay == number }
+  claim before workshop.change_bay(number, _) { old session.bay == number }
+
   match protocol.parse(line, session.bay_count) {
     :action(action) => {
       workshop.change_bay(session.own_bay(), bay => act(edit bay.car, action))

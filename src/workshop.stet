@@ -27,16 +27,35 @@ pub fn read_bays<R: Owned>(look: pure fn([Bay]) -> R) -> R {
 
 pub fn change_bay<R: Owned, E>(number: BayNumber, work: pure fn(edit Bay) -> R fails E) -> R
     fails E {
-  shared_state.change(Workshop, (bays, _) => work(edit numbered(edit bays, number)))
+  shared_state.change(Workshop, (bays, _) => work_on_one(edit bays, number, work))
+}
+
+fn work_on_one<R: Owned, E>(
+  edit bays: [Bay],
+  number: BayNumber,
+  work: pure fn(edit Bay) -> R fails E,
+) -> R fails E {
+  // Whatever the work is, every other bay stays as it was.
+  claim every index in 0..bays.size {
+    index + 1 == number or identical(bays[index], (old bays)[index])
+  }
+
+  work(edit numbered(edit bays, number))
 }
 
 // Changes all of these bays at once, and each just once.
 pub fn change_bays(chosen: [BayNumber], work: pure fn(edit Bay)) {
-  shared_state.change(Workshop, (bays, _) => {
-    for index, edit bay in bays {
-      if chosen.any(number => number == index + 1) { work(edit bay) }
-    }
-  })
+  shared_state.change(Workshop, (bays, _) => work_on_each(edit bays, chosen, work))
+}
+
+fn work_on_each(edit bays: [Bay], chosen: [BayNumber], work: pure fn(edit Bay)) {
+  claim every index in 0..bays.size {
+    chosen.any(number => number == index + 1) or identical(bays[index], (old bays)[index])
+  }
+
+  for index, edit bay in bays {
+    if chosen.any(number => number == index + 1) { work(edit bay) }
+  }
 }
 
 pub fn tick() {
