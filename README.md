@@ -3,7 +3,8 @@
 A simulated car and its engine computer, for automotive students to diagnose over TCP. The
 instructor plants an air leak, a lazy oxygen sensor or a misfire. The students drive the car, read
 live values and command actuators, while the computer corrects its fuel mixture, runs its self-tests
-and matures its suspicions into fault codes.
+and matures its suspicions into fault codes. Each team can have a bay with its own car, and hand in
+a diagnosis to be marked.
 
 ## Running it
 
@@ -19,9 +20,10 @@ students can reach. Students don't sign in, and nothing is encrypted, so keep to
 |-|-|
 | `--listen HOST:PORT` | Where students and the instructor connect |
 | `--scan-tools HOST:PORT` | Where OBD-II scan tools connect, if you want them |
+| `--bays N` | How many bays there are, from 1 to 40, each with its own car and clock (1) |
 | `--confirm-trips N` | How many failing trips in a row confirm a fault (2) |
 | `--heal-trips N` | How many passing trips in a row heal it (3) |
-| `--stepped` | Time passes only on `WAIT`, so a lesson repeats exactly. Otherwise it also passes by itself |
+| `--stepped` | Time passes only on `WAIT`, so a lesson repeats exactly. Otherwise it also passes by itself, in every bay |
 
 ## A lesson
 
@@ -49,19 +51,54 @@ The trims add a third more fuel at idle, but much less at 2500 rpm, which is the
 
 | Command | What it does |
 |-|-|
+| `BAY NUMBER`, `BAY` | Move to a bay, or show which one you're in, as `bay=3/12` or `bay=none/12` |
 | `START`, `STOP` | Start the engine and switch it off. A trip lasts from one to the other, or to a stall |
 | `DRIVE 0..180` | Speed up or brake to this many km/h, at 10 km/h a second, and hold it |
 | `REV 0..6000` | Hold this many rpm while parked, or idle with 0 |
-| `WAIT 1..600` | Skip ahead this many seconds, for everyone |
+| `WAIT 1..600` | Skip ahead this many seconds, for everyone in the bay |
 | `LIVE` | Show the live values |
 | `TESTS` | Show each self-test's last result, and whether it's running, waiting, paused or suspended |
 | `CODES` | List the codes, each with a snapshot of when it was first seen |
 | `CLEAR` | Erase the codes, the self-tests' results and the fuel trims |
 | `ACTUATE NAME` | For ten seconds, force on the `fan` or the `lamp`, `enrich` the mixture, or cut the `fuel_pump` or `injector_1` to `injector_4`. The cuts could stall the engine |
 | `RELEASE` | End an actuator test early |
+| `ANSWER FAULT...`, `ANSWER none` | Hand in the bay's diagnosis, once |
 | `INSTRUCTOR TOKEN` | Sign this connection in |
 | `PLANT FAULT`, `REPAIR FAULT`, `FAULTS` | For the instructor: `air_leak`, `lazy_sensor`, or `misfire_1` to `misfire_4` |
+| `RESET` | For the instructor: give the bay a new car, and erase its answer |
+| `BAYS` | For the instructor: list every bay's faults, codes, answer and mark |
 | `HELP`, `QUIT` | List the commands, or disconnect |
+
+## A class
+
+With `--bays 3`, there are three cars. A connection begins in no bay, and a command about a car gets
+`ERR no_bay` until it has chosen one. Several connections can share a bay.
+
+`PLANT`, `REPAIR` and `RESET` may end with bay numbers, or with `all`, and then act on just those
+bays. So the instructor signs in and sets the faults:
+
+    > PLANT misfire_3 all
+    > REPAIR misfire_3 1
+    > PLANT air_leak 2
+
+The team in bay 2 finds the misfire, and misses the leak behind it:
+
+    > BAY 2
+    > START
+    > WAIT 30
+    > ANSWER misfire_3
+
+The team in bay 3 sends the same after `BAY 3`. Both get just `OK`, and a second answer would get
+`ERR answered`. Only the instructor sees the marks, beside the pending and confirmed codes:
+
+    > BAYS
+    bay=1 faults=none codes=none
+    bay=2 faults=air_leak,misfire_3 codes=P0303 answer=misfire_3 mark=wrong
+    bay=3 faults=misfire_3 codes=P0303 answer=misfire_3 mark=right
+
+An answer is right if it names exactly the faults that are planted at that moment, in any order. It
+keeps its mark, so the instructor can send `REPAIR misfire_3 3` and let that team watch its car heal.
+`RESET all` then gives every team a new car and another answer.
 
 ## The self-tests
 
@@ -81,6 +118,11 @@ The second port acts as an ELM327 Wi-Fi adapter on an ISO 9141-2 car. It answers
 (live values and readiness), 02 (snapshots), 03 (confirmed codes), 04 (clear) and 07 (pending codes).
 Driving and actuator tests need the first port. It hasn't been tried with a commercial tool.
 
+Each bay has its own port for scan tools: bay 1 has the one in `--scan-tools`, bay 2 the next, and so
+on. With port 0, each takes any free port. The server prints them as it starts, as in
+`listening for scan tools in bay 3 on 127.0.0.1:35002`. It exits with 2 if one would be past 65535,
+and with 1 if one can't be opened.
+
 If every request gets `UNABLE TO CONNECT`, the tool is set to another bus, such as CAN. A tool chooses
 its bus with `ATSP` or `ATTP`, where a bus is one character, 1 to 9 or A to C:
 
@@ -94,6 +136,18 @@ Anything else gets `?` and leaves the setting as it was. Each connection has its
 begins as automatic, and `ATZ`, `ATWS` and `ATD` put it back to that.
 
 ## What's proved
+
+Of the bays:
+
+- A student's command changes no bay but its connection's, and a scan tool none but its port's.
+  `PLANT`, `REPAIR` and `RESET` change no bay but those that they name, or else the connection's own.
+- A bay's first answer is accepted, and any later one gets `answered`, whatever the faults and the
+  mark are. Answering leaves the car as it was. The mark is right exactly if the answer names just
+  the faults that are planted then, and a later answer, `PLANT` or `REPAIR` changes neither.
+- `RESET` leaves a bay with no answer and a new car, which has the same numbers of trips. Only the
+  instructor's commands use it, and nothing else that a client sends makes a car.
+
+Of each car, until `RESET` replaces it:
 
 - When a trip ends, a fault is confirmed exactly if the set number of qualifying trips in a row have
   failed, and a confirmed one is healed exactly if the set number have passed. A trip that doesn't
@@ -130,8 +184,12 @@ These proofs start from a request that has been parsed, and say nothing of how l
 - That every mix of planted faults is found and nothing else is blamed, and that no code heals on a
   trip that had its fault planted throughout. Random lessons try these too.
 - The engine's behavior, its sensors, the fuel correction and the lamp.
-- That the options set the numbers of trips, that the car follows real time, and that a shutdown
-  waits only for requests that have begun.
+- That the options set the numbers of trips and bays and each bay's port, that every car follows
+  real time, and that a shutdown waits only for requests that have begun.
+- Which bay a connection is in, that it's shown that bay's car, that an order reaches every bay that
+  it names, what `BAYS` shows, and which refusal wins. Random classes also check that nothing done to
+  one bay changes what another is told, and that an answer stays until `RESET`.
+- That no reply to a student gives the mark away.
 - Which setting each `ATSP`, `ATTP` or reset chooses, what a tool is then told, and that one tool's
   setting makes no difference to anyone else.
 - Both protocols: that each line is parsed and reaches the right rule, that a garbled one clears

@@ -4,7 +4,7 @@ import ./signals { Sensors }
 
 // The live values at one moment.
 pub data Reading {
-  ticks: Size,  // Since the server started.
+  ticks: Size,  // Since the car was made.
   sensors: Sensors,
   is_closed_loop: Bool,
   short_trim: Trim,
