@@ -7,7 +7,7 @@ import ./engine { Fault }
 import ./protocol { Change, Order }
 import ./refusal { Refusal }
 import ./self_tests { SelfTest }
-import ./workshop { BayNumber }
+import ./workshop { BayNumber, Workshop }
 
 // Only `sign_in` can make one.
 pub check Instructor {}
@@ -23,6 +23,12 @@ pub fn sign_in(socket: net.Conn, token: Str, tokens: config.Tokens) -> Instructo
 // Returns the lines of the reply.
 pub fn Instructor.carry_out(self, order: Order, own_bay: BayNumber?) -> List<Text> {
   // An order changes the bays that it names, or else the connection's own.
+  claim never uses Workshop except [
+    workshop.read_bay,
+    workshop.read_bays,
+    workshop.change_bay,
+    workshop.change_bays,
+  ]
   claim before workshop.change_bays(numbers, _) {
     order is :change(_, :bays(named)) and numbers == named
   }
