@@ -928,6 +928,17 @@ test "teams that work at the same time each get their own result" with scenarios
   })
 }
 
+test "an answer that races with RESET is erased, or else marked by the new car" with scenarios {
+  with_three_bays(() => {
+    run("pat", ["PLANT air_leak all"])
+    for bay in 1..=2 { run("team-{bay}", ["BAY {bay}"]) }
+    lines = [("pat", "RESET 1"), ("team-1", "ANSWER air_leak"), ("team-2", "ANSWER air_leak")]
+    _ = simulate(only: [], () => tasks.map(lines, ((who, line)) => run(who, [line])))
+    expect bay_line(1).trim_suffix(" answer=air_leak mark=wrong") == "bay=1 faults=none codes=none"
+    expect bay_line(2) == "bay=2 faults=air_leak codes=none answer=air_leak mark=right"
+  })
+}
+
 // ## Shutting down
 
 fn expect_quick_exit() {
