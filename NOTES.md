@@ -1,8 +1,9 @@
 # Notes
 
 ## Open questions
-- Does "repeats don't matter" cover `none` and `all`? For now `ANSWER none none` is accepted, and
-  `RESET all all` gets `ERR usage`, since the ticket has `all` stand alone.
+- Should `HISTORY` list `PLANT` and `REPAIR`? They act on the car and the ticket doesn't leave them
+  out, but showing them to a student would break rules 6 and 12. So for now only a signed-in
+  instructor's `HISTORY` lists them. A student's has no trace of them, even in `earlier`.
 
 ## Rules that must always hold
 The rules about a car hold in every bay.
@@ -27,6 +28,9 @@ The rules about a car hold in every bay.
 13. Only the instructor's `RESET` replaces a car.
 14. A bay answers once. The answer is right if it names exactly the faults planted at that moment,
     and it and its mark then stay until `RESET`.
+15. A history's lines are in the order in which the commands acted on the car, even when several
+    connections send at once.
+16. A refused command is never listed, and asking for the history changes nothing.
 
 ## Other rules
 - Each bay has one car, which everyone in that bay shares. Its codes outlive the engine being
@@ -35,6 +39,10 @@ The rules about a car hold in every bay.
 - Any connection may move to any bay, and hand in that bay's answer.
 - Where several refusals apply, the first of `usage`, `forbidden`, `no_bay` and the rest wins. A
   number that isn't a bay is `usage`, and a refused command changes nothing in any bay.
+- `ANSWER none none` is accepted, and `RESET all all` gets `ERR usage`.
+- `PLANT` and `REPAIR` are listed once in each bay that they act on, without the bay numbers or
+  `all`. They count toward the instructor's 100 lines and `earlier`.
+- A scan tool's `04` is listed only if it reaches the car, so not while the tool is on another bus.
 - `RESET` works even while the car moves, and starts the bay's clock again from 0. Students and scan
   tools stay connected, with their settings.
 - One failure makes a trip a failing one, even if the test passes later in it. Trips are counted
