@@ -62,6 +62,7 @@ The trims add a third more fuel at idle, but much less at 2500 rpm, which is the
 | `CLEAR` | Erase the codes, the self-tests' results and the fuel trims |
 | `ACTUATE NAME` | For ten seconds, force on the `fan` or the `lamp`, `enrich` the mixture, or cut the `fuel_pump` or `injector_1` to `injector_4`. The cuts could stall the engine |
 | `RELEASE` | End an actuator test early |
+| `HISTORY` | List the commands that have acted on the bay's car, oldest first |
 | `ANSWER FAULT...`, `ANSWER none` | Hand in the bay's diagnosis, once |
 | `INSTRUCTOR TOKEN` | Sign this connection in |
 | `PLANT FAULT`, `REPAIR FAULT`, `FAULTS` | For the instructor: `air_leak`, `lazy_sensor`, or `misfire_1` to `misfire_4` |

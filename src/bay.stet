@@ -1,7 +1,9 @@
-// One team's place in the workshop: its car, and the diagnosis that it has handed in.
+// One team's place in the workshop: its car, what has been done to it, and the diagnosis that it
+// has handed in.
 import ./car { Car }
 import ./codes { Policy }
 import ./engine { Fault }
+import ./history { History }
 import ./refusal { Refusal }
 
 pub type Mark = right | wrong
@@ -9,7 +11,7 @@ pub type Mark = right | wrong
 // The mark is kept, since the instructor may change the car's faults afterward.
 pub data Answer { faults: Set<Fault>, mark: Mark }
 
-pub type Bay { pub car: Car, pub readonly answer: Answer? = none }
+pub type Bay { pub car: Car, pub history: History = History(), pub readonly answer: Answer? = none }
   // An answer and its mark stay until the bay is reset.
   claim every method except [reset] {
     if old @answer is not none { identical(@answer, old @answer) }

@@ -939,6 +939,95 @@ test "an answer that races with RESET is erased, or else marked by the new car" 
   })
 }
 
+// ## History
+
+// The lines before the OK.
+fn history_of(connection: Str) -> List<Text> {
+  lines = ask(connection, "HISTORY").strip_suffix("OK\n") else panic("HISTORY was refused")
+  lines.lines().map(line => copy line)
+}
+
+test "HISTORY needs a bay and no arguments, and lists nothing that only reads" with scenarios {
+  with_three_bays(() => {
+    for who in ["ann", "pat"] {
+      expect ask(who, "HISTORY") == no_bay and ask(who, "HISTORY 1") == usage
+    }
+
+    for line in ["BAY 1", "LIVE", "TESTS", "CODES", "HELP", "ANSWER none"] {
+      for who in ["ann", "pat"] { _ = ask(who, line) }
+    }
+
+    for line in ["INSTRUCTOR {token}", "FAULTS", "BAYS"] { _ = ask("pat", line) }
+    run("ann", ["HISTORY"])
+    run("pat", ["history"])
+    expect ask("ann", "HELP").count("\nHISTORY ") == 1
+  })
+}
+
+test "everyone in a bay gets its commands in one spelling, however often they ask" with scenarios {
+  with_three_bays(() => {
+    run("ann", ["BAY 1", "start", "WAIT   030"])
+    run("bob", ["BAY 1", "actuate INJECTOR_2", "WAIT 2", "RELEASE", "RELEASE"])
+    before = student_view()
+    for who in ["ann", "bob", "ann", "bob"] {
+      expect history_of(who) == [
+        "time=0.0s START",
+        "time=0.0s WAIT 30",
+        "time=30.0s ACTUATE injector_2",
+        "time=30.0s WAIT 2",
+        "time=32.0s RELEASE",
+        "time=32.0s RELEASE",
+      ]
+    }
+
+    expect student_view() == before
+    run("bob", ["BAY 2", "HISTORY"])
+  })
+}
+
+test "a refused command isn't listed" with scenarios {
+  with_three_bays(() => {
+    run("ann", ["BAY 2"])
+    lines = ["STOP", "START", "START", "DRIVE 181", "DRIVE 50", "WAIT 5", "ACTUATE fuel_pump"]
+    expect lines.map(line => ask("ann", line)).count(reply => reply.starts_with("ERR ")) == 4
+    expect history_of("ann") == ["time=0.0s START", "time=0.0s DRIVE 50", "time=0.0s WAIT 5"]
+  })
+}
+
+fn wait_lines(from: Int, count: Int) -> List<Text> {
+  List.filled_by(count, index => "time={from + index}.0s WAIT 1")
+}
+
+test "the latest 100 lines are shown, until RESET empties that bay's history" with scenarios {
+  with_three_bays(() => {
+    run("ann", ["BAY 1"])
+    for _ in 0..100 { run("ann", ["WAIT 1"]) }
+    expect history_of("ann") == wait_lines(0, 100)
+    for earlier in 1..=7 {
+      run("ann", ["WAIT 1"])
+      expect history_of("ann") == ["earlier={earlier}"] + wait_lines(earlier, 100)
+    }
+
+    run("bob", ["BAY 2", "START"])
+    run("pat", ["RESET 1"])
+    run("ann", ["HISTORY"])
+    expect history_of("bob") == ["time=0.0s START"]
+    run("pat", ["BAY 1", "START", "REV 2500"])
+    for who in ["pat", "ann"] {
+      expect history_of(who) == ["time=0.0s START", "time=0.0s REV 2500"]
+    }
+  })
+}
+
+test "time that passes by itself shows in the clock, and isn't listed" with scenarios {
+  with_flags([], () => {
+    run("ann", ["WAIT 600"])
+    wait(2s)  // Reading the last reply took another tenth of a second.
+    run("ann", ["START"])
+    expect history_of("ann") == ["time=0.0s WAIT 600", "time=602.1s START"]
+  })
+}
+
 // ## Shutting down
 
 fn expect_quick_exit() {

@@ -19,6 +19,7 @@ table Verb   | arguments: Str | purpose: Str {
   clear      | ""             | "erase the codes, the self-tests' results and the fuel trims"
   actuate    | "ACTUATOR"     | "for ten seconds, force an output on, or cut the pump or an injector"
   release    | ""             | "end an actuator test early"
+  history    | ""             | "list the commands that have acted on the bay's car, oldest first"
   answer     | "FAULT..."     | "hand in the bay's one diagnosis: all of its faults, or none"
   instructor | "TOKEN"        | "sign in as the instructor"
   plant      | "FAULT"        | "instructor: give the car a fault"
@@ -33,6 +34,7 @@ table Verb   | arguments: Str | purpose: Str {
 pub type Request =
   | action(Action)
   | query(Query)
+  | history
   | hand_in(Set<Fault>)
   | enter_bay(BayNumber)
   | show_bay
@@ -82,6 +84,7 @@ fn parse_arguments(verb: Verb, arguments: Str, bay_count: BayCount) -> Request? 
     (:clear, []) => :action(:clear_codes)
     (:actuate, [name]) => :action(:actuate(try Actuator.from_name(name.lower_ascii())))
     (:release, []) => :action(:release)
+    (:history, []) => :history
     (:answer, [_, ..]) => :hand_in(try parse_answer(words))
     (:instructor, [_, ..]) => :sign_in(arguments)  // A token may have spaces in it.
     (:plant, [fault, ..]) => parse_change(:plant(try parse_fault(fault)), words[1..], bay_count)

@@ -2,7 +2,8 @@
 import ./car { Car, looks_the_same }
 import ./codes { Record }
 import ./fuel { Trim }
-import ./protocol { Query }
+import ./history { History }
+import ./protocol { Action, Query }
 import ./reading { Reading }
 import ./self_tests { Monitor, SelfTest }
 import ./signals { ticks_per_second }
@@ -64,7 +65,7 @@ fn code_lines(test: SelfTest, record: Record) -> List<Text> {
 fn values(reading: Reading) -> Text {
   sensors = reading.sensors
   [
-    "time={tenths(reading.ticks)}s",
+    clock(reading.ticks),
     "speed={sensors.speed}km/h",
     "rpm={sensors.rpm}",
     "load={sensors.load}%",
@@ -79,6 +80,26 @@ fn values(reading: Reading) -> Text {
     "actuator={reading.actuator?.name else "none"}",
   ].join(" ")
 }
+
+pub fn history_lines(history: History) -> List<Text> {
+  lines = history.latest.map(entry => "{clock(entry.ticks)} {action_text(entry.action)}")
+  if history.earlier == 0 { lines } else { ["earlier={history.earlier}"] + lines }
+}
+
+fn action_text(action: Action) -> Text {
+  match action {
+    :start => "START"
+    :stop => "STOP"
+    :drive(speed) => "DRIVE {speed}"
+    :rev(rpm) => "REV {rpm}"
+    :wait(seconds) => "WAIT {seconds}"
+    :clear_codes => "CLEAR"
+    :actuate(actuator) => "ACTUATE {actuator.name}"
+    :release => "RELEASE"
+  }
+}
+
+fn clock(ticks: Size) -> Text { "time={tenths(ticks)}s" }
 
 fn on_or_off(is_on: Bool) -> Str {
   if is_on { "on" } else { "off" }

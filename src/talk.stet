@@ -3,9 +3,11 @@ import net
 import tasks
 import server/config
 import server/listener
+import ./bay { Bay }
 import ./car { after_ticks, Car, is_cleared }
 import ./diagnostics
 import ./engine { Fault }
+import ./history { Entry }
 import ./idle
 import ./instructor { Instructor }
 import ./protocol { Action }
@@ -55,12 +57,14 @@ fn respond(line: [u8], socket: net.Conn, tokens: config.Tokens, edit session: Se
 
   match protocol.parse(line, session.bay_count) {
     :action(action) => {
-      workshop.change_bay(session.own_bay(), bay => act(edit bay.car, action))
+      workshop.change_bay(session.own_bay(), bay => act_and_list(edit bay, action))
       accept([])
     }
     :query(query) => {
       accept(workshop.read_bay(session.own_bay(), bay => reports.answer(bay.car, query)))
     }
+    :history =>
+      accept(workshop.read_bay(session.own_bay(), bay => reports.history_lines(bay.history)))
     :hand_in(faults) => {
       workshop.change_bay(session.own_bay(), bay => bay.hand_in(faults))
       accept([])
@@ -84,6 +88,13 @@ fn respond(line: [u8], socket: net.Conn, tokens: config.Tokens, edit session: Se
     :help => accept(protocol.help())
     :quit => Reply { ..accept([]), is_last: true }
   }
+}
+
+// Both happen in one change, so the history has the order in which the commands acted.
+fn act_and_list(edit bay: Bay, action: Action) {
+  ticks = bay.car.reading().ticks
+  act(edit bay.car, action)
+  bay.history.add(Entry { ticks, action })
 }
 
 fn act(edit car: Car, action: Action) {
