@@ -3,9 +3,11 @@ import ./protocol { Action }
 
 const max_lines = 100
 
+pub type Command = action(Action) | clear_by_scan_tool
+
 pub data Entry {
   ticks: Size,  // The car's clock just before the command acted.
-  action: Action,
+  command: Command,
 }
 
 pub type History {

@@ -994,6 +994,29 @@ test "a refused command isn't listed" with scenarios {
   })
 }
 
+test "each clearing by a scan tool that reaches the car is listed, and a stall isn't"
+    with scenarios {
+  with_three_bays(() => {
+    run("ann", ["BAY 3", "START", "ACTUATE fuel_pump", "WAIT 5", "CLEAR"])
+    expect ask("ann", "LIVE").contains(" rpm=0 ")
+    expect ["03", "04", "", "ATSP6", "04"].map(line => answer_to("tool-3", line))
+      == [no_codes, "44", "44", "OK", no_connection]
+    expect history_of("ann") == [
+      "time=0.0s START",
+      "time=0.0s ACTUATE fuel_pump",
+      "time=0.0s WAIT 5",
+      "time=5.0s CLEAR",
+      "time=5.0s CLEAR by=scan_tool",
+      "time=5.0s CLEAR by=scan_tool",
+    ]
+
+    // The last digit of 041 is a count of messages, but 0400 is no request that the car knows.
+    for line in ["0400", "0104", "07", "020200", "4", "041"] { _ = answer_to("tool-1", line) }
+    run("ann", ["BAY 1"])
+    expect history_of("ann") == ["time=0.0s CLEAR by=scan_tool"]
+  })
+}
+
 fn wait_lines(from: Int, count: Int) -> List<Text> {
   List.filled_by(count, index => "time={from + index}.0s WAIT 1")
 }

@@ -2,8 +2,8 @@
 import ./car { Car, looks_the_same }
 import ./codes { Record }
 import ./fuel { Trim }
-import ./history { History }
-import ./protocol { Action, Query }
+import ./history { Command, History }
+import ./protocol { Query }
 import ./reading { Reading }
 import ./self_tests { Monitor, SelfTest }
 import ./signals { ticks_per_second }
@@ -82,20 +82,21 @@ fn values(reading: Reading) -> Text {
 }
 
 pub fn history_lines(history: History) -> List<Text> {
-  lines = history.latest.map(entry => "{clock(entry.ticks)} {action_text(entry.action)}")
+  lines = history.latest.map(entry => "{clock(entry.ticks)} {command_text(entry.command)}")
   if history.earlier == 0 { lines } else { ["earlier={history.earlier}"] + lines }
 }
 
-fn action_text(action: Action) -> Text {
-  match action {
-    :start => "START"
-    :stop => "STOP"
-    :drive(speed) => "DRIVE {speed}"
-    :rev(rpm) => "REV {rpm}"
-    :wait(seconds) => "WAIT {seconds}"
-    :clear_codes => "CLEAR"
-    :actuate(actuator) => "ACTUATE {actuator.name}"
-    :release => "RELEASE"
+fn command_text(command: Command) -> Text {
+  match command {
+    :action(:start) => "START"
+    :action(:stop) => "STOP"
+    :action(:drive(speed)) => "DRIVE {speed}"
+    :action(:rev(rpm)) => "REV {rpm}"
+    :action(:wait(seconds)) => "WAIT {seconds}"
+    :action(:clear_codes) => "CLEAR"
+    :action(:actuate(actuator)) => "ACTUATE {actuator.name}"
+    :action(:release) => "RELEASE"
+    :clear_by_scan_tool => "CLEAR by=scan_tool"
   }
 }
 

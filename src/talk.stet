@@ -94,7 +94,7 @@ fn respond(line: [u8], socket: net.Conn, tokens: config.Tokens, edit session: Se
 fn act_and_list(edit bay: Bay, action: Action) {
   ticks = bay.car.reading().ticks
   act(edit bay.car, action)
-  bay.history.add(Entry { ticks, action })
+  bay.history.add(Entry { ticks, command: :action(action) })
 }
 
 fn act(edit car: Car, action: Action) {
