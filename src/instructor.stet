@@ -4,8 +4,10 @@ import server/auth_throttle
 import server/config
 import ./bay { Bay }
 import ./engine { Fault }
+import ./history { Entry }
 import ./protocol { Change, Order }
 import ./refusal { Refusal }
+import ./reports
 import ./self_tests { SelfTest }
 import ./workshop { BayNumber, Workshop }
 
@@ -50,6 +52,10 @@ pub fn Instructor.carry_out(self, order: Order, own_bay: BayNumber?) -> List<Tex
       number = own_bay else fail Refusal.no_bay
       workshop.read_bay(number, bay => names(bay.car.engine.faults))
     }
+    :list_history => {
+      number = own_bay else fail Refusal.no_bay
+      workshop.read_bay(number, bay => reports.history_lines(bay.history.for_instructor()))
+    }
     :list_bays => workshop.read_bays(bays => {
       List.filled_by(bays.size, index => "bay={index + 1} {summary(bays[index])}")
     })
@@ -62,9 +68,16 @@ fn apply(edit bay: Bay, change: Change) {
     identical(bay.answer, old bay.answer) and identical(bay.car.computer, old bay.car.computer)
   }
 
+  ticks = bay.car.reading().ticks
   match change {
-    :plant(fault) => bay.car.plant(fault)
-    :repair(fault) => bay.car.repair(fault)
+    :plant(fault) => {
+      bay.car.plant(fault)
+      bay.history.add(Entry { ticks, command: :plant(fault) })
+    }
+    :repair(fault) => {
+      bay.car.repair(fault)
+      bay.history.add(Entry { ticks, command: :repair(fault) })
+    }
     :reset => bay.reset()
   }
 }

@@ -818,6 +818,7 @@ test "no reply to a student depends on the mark, or on whether an answer names a
       Fault.all.map(fault => ask("ann", "ANSWER {fault.name}"))
         + [ask("ann", "BAYS")]
         + replies_at_rest()
+        + history_of("ann")
     })
 
     expect told[0] == told[1] and told[0] == told[2]
@@ -1039,6 +1040,40 @@ test "the latest 100 lines are shown, until RESET empties that bay's history" wi
     for who in ["pat", "ann"] {
       expect history_of(who) == ["time=0.0s START", "time=0.0s REV 2500"]
     }
+  })
+}
+
+test "only the instructor's history has PLANT and REPAIR" with scenarios {
+  with_three_bays(() => {
+    run("ann", ["BAY 1", "WAIT 3"])
+    run("pat", ["BAY 1", "plant AIR_LEAK 1 2 1", "START", "REPAIR misfire_2", "PLANT air_leak all"])
+    expect ask("ann", "PLANT lazy_sensor") == forbidden
+    expect ask("pat", "REPAIR air_leak 1 4") == usage
+    expect history_of("ann") == ["time=0.0s WAIT 3", "time=3.0s START"]
+    expect history_of("pat") == [
+      "time=0.0s WAIT 3",
+      "time=3.0s PLANT air_leak",
+      "time=3.0s START",
+      "time=3.0s REPAIR misfire_2",
+      "time=3.0s PLANT air_leak",
+    ]
+
+    run("ann", ["BAY 3", "HISTORY"])
+    run("pat", ["BAY 3"])
+    expect history_of("pat") == ["time=0.0s PLANT air_leak"]
+    run("pat", ["RESET", "HISTORY"])
+  })
+}
+
+test "a student can't tell of a planted fault by counting lines" with scenarios {
+  with_server(() => {
+    run("pat", ["INSTRUCTOR {token}", "PLANT air_leak"])
+    for _ in 0..100 { run("ann", ["WAIT 1"]) }
+    run("pat", ["REPAIR air_leak"])
+    expect history_of("ann") == wait_lines(0, 100)
+    expect history_of("pat") == ["earlier=2"] + wait_lines(1, 99) + ["time=100.0s REPAIR air_leak"]
+    run("ann", ["WAIT 1"])
+    expect history_of("ann") == ["earlier=1"] + wait_lines(1, 100)
   })
 }
 

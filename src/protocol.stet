@@ -57,7 +57,7 @@ pub type Action =
 pub type Query = live | tests | codes
 
 // What only the instructor can ask for.
-pub type Order = change(Change, Target) | list_faults | list_bays
+pub type Order = change(Change, Target) | list_faults | list_bays | list_history
 pub type Change = plant(Fault) | repair(Fault) | reset
 pub type Target = own_bay | bays(List<BayNumber>)
 

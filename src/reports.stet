@@ -2,7 +2,7 @@
 import ./car { Car, looks_the_same }
 import ./codes { Record }
 import ./fuel { Trim }
-import ./history { Command, History }
+import ./history { Command, Listing }
 import ./protocol { Query }
 import ./reading { Reading }
 import ./self_tests { Monitor, SelfTest }
@@ -81,9 +81,9 @@ fn values(reading: Reading) -> Text {
   ].join(" ")
 }
 
-pub fn history_lines(history: History) -> List<Text> {
-  lines = history.latest.map(entry => "{clock(entry.ticks)} {command_text(entry.command)}")
-  if history.earlier == 0 { lines } else { ["earlier={history.earlier}"] + lines }
+pub fn history_lines(listing: Listing) -> List<Text> {
+  lines = listing.latest.map(entry => "{clock(entry.ticks)} {command_text(entry.command)}")
+  if listing.earlier == 0 { lines } else { ["earlier={listing.earlier}"] + lines }
 }
 
 fn command_text(command: Command) -> Text {
@@ -97,6 +97,8 @@ fn command_text(command: Command) -> Text {
     :action(:actuate(actuator)) => "ACTUATE {actuator.name}"
     :action(:release) => "RELEASE"
     :clear_by_scan_tool => "CLEAR by=scan_tool"
+    :plant(fault) => "PLANT {fault.name}"
+    :repair(fault) => "REPAIR {fault.name}"
   }
 }
 

@@ -63,8 +63,11 @@ fn respond(line: [u8], socket: net.Conn, tokens: config.Tokens, edit session: Se
     :query(query) => {
       accept(workshop.read_bay(session.own_bay(), bay => reports.answer(bay.car, query)))
     }
-    :history =>
-      accept(workshop.read_bay(session.own_bay(), bay => reports.history_lines(bay.history)))
+    :history => accept(match session.signed_in {
+      some(signed_in) => signed_in.carry_out(:list_history, session.bay)
+      none =>
+        workshop.read_bay(session.own_bay(), bay => reports.history_lines(bay.history.for_students))
+    })
     :hand_in(faults) => {
       workshop.change_bay(session.own_bay(), bay => bay.hand_in(faults))
       accept([])
