@@ -880,7 +880,7 @@ fn take_bay_step(bay: OneOfThree, step: BayStep, edit model: BayModel) {
 }
 
 fn view_of(bay: Int) -> List<Text> {
-  ["BAY", "LIVE", "TESTS", "CODES"].map(line => ask("team-{bay}", line))
+  ["BAY", "LIVE", "TESTS", "CODES", "HISTORY"].map(line => ask("team-{bay}", line))
     + ["0101", "010C", "03", "07"].map(line => answer_to("tool-{bay}", line))
     + [bay_line(bay)]
 }
@@ -1084,6 +1084,87 @@ test "time that passes by itself shows in the clock, and isn't listed" with scen
     run("ann", ["START"])
     expect history_of("ann") == ["time=0.0s WAIT 600", "time=602.1s START"]
   })
+}
+
+// Each is spelled as HISTORY should list it.
+const car_commands: [Str] = [
+  "START", "STOP", "DRIVE 0", "DRIVE 50", "REV 0", "REV 900", "WAIT 1", "WAIT 6", "CLEAR",
+  "ACTUATE fan", "ACTUATE fuel_pump", "RELEASE", "PLANT misfire_1", "REPAIR misfire_1",
+]
+
+type CarCommand = Int where 0 <= it < 14
+type Person = ann | pat
+type HistoryStep = send(Person, CarCommand) | clear_by_tool | reset
+type HistorySteps = List<HistoryStep> where it.size <= 16
+
+fn shortened(lines: [Text]) -> List<Text> {
+  if lines.size <= 100 { return copy lines }
+  ["earlier={lines.size - 100}"] + lines[lines.size - 100..]
+}
+
+test "the history is every accepted command, with the time that LIVE showed before it" (
+  steps: HistorySteps,
+) with scenarios {
+  with_three_bays(() => {
+    // A few more lines will fill it.
+    run("pat", ["BAY 2", "START"])
+    run("ann", ["BAY 2"])
+    expect ask("ann", "WAIT 1\n".repeat(95)) == "OK\n".repeat(95)
+    var lines = ["time=0.0s START"] + wait_lines(0, 95)
+
+    for step in steps {
+      time = copy ask("ann", "LIVE").cut(' ').0
+      match step {
+        :send(who, index) => {
+          command = car_commands[index]
+          if ask(who.name, command.lower_ascii()) == "OK\n" { lines.push("{time} {command}") }
+        }
+        :clear_by_tool => {
+          expect answer_to("tool-2", "04") == "44"
+          lines.push("{time} CLEAR by=scan_tool")
+        }
+        :reset => {
+          run("pat", ["RESET"])
+          lines.clear()
+        }
+      }
+
+      expect history_of("pat") == shortened(lines)
+      expect history_of("ann") == shortened(lines.filter(line => not line.contains("misfire")))
+    }
+  })
+}
+
+test "commands that are sent at once are listed in an order that gives the same car"
+    with scenarios {
+  with_three_bays(() => {
+    // Whether there's a code, a trip and a snapshot at the end depends on the order.
+    commands = ["WAIT 6", "STOP", "DRIVE 50", "CLEAR by=scan_tool"]
+    run("pat", ["PLANT misfire_1 all"])
+    for command in commands { run(command, ["BAY 1"]) }
+    run("ann", ["BAY 1", "START"])
+    accepted = simulate(only: [], () => tasks.map(commands, command => carry_out(command, 1)))
+
+    (history, view) = (history_of("ann"), student_view())
+    listed = history.map(line => copy (line.cut(' ').1 else panic("a line has no command")))
+    for index, command in commands {
+      expect listed.count(other => other == command) == if accepted[index] { 1 } else { 0 }
+    }
+
+    for command in listed {
+      run(command, ["BAY 2"])
+      expect carry_out(command, 2)
+    }
+
+    run("ann", ["BAY 2"])
+    expect history_of("ann") == history and student_view() == view
+  })
+}
+
+// Sends a listed command from a connection that's named for it, and returns whether it's accepted.
+fn carry_out(command: Str, bay: Int) -> Bool {
+  if command == "CLEAR by=scan_tool" { return answer_to("tool-{bay}", "04") == "44" }
+  ask(command, command) == "OK\n"
 }
 
 // ## Shutting down

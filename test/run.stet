@@ -54,6 +54,20 @@ fn stop_server(server: exec.Child) {
   if Clock.monotonic() - stopping_since > 3s { panic("the server waited for an idle client") }
 }
 
+// The students' waits have pushed out the driver's two commands, and each began after the last.
+fn check_history(reply: Str) {
+  lines = reply.lines()
+  if lines.size != students + 2 or lines[0] != "earlier=2" { panic("the history isn't full") }
+  times = lines[1..=students].map(line => {
+    line.strip_prefix("time=")?.strip_suffix("s WAIT 600")?.replace(".", "").to_int()
+      else panic("a line of the history is wrong")
+  })
+
+  for index in 1..times.size {
+    if times[index] - times[index - 1] < 6_000 { panic("the history is out of order") }
+  }
+}
+
 fn try_one_bay(program: Str, port: net.Port) {
   server =
     start_server(program, ["--listen", "127.0.0.1:{port}", "--scan-tools", "127.0.0.1:{port + 1}"])
@@ -67,6 +81,9 @@ fn try_one_bay(program: Str, port: net.Port) {
   for client in clients { client.add("WAIT 600\n".bytes) }
   for client in clients { _ = read_until(client, "OK\n") }
   if not ask(driver, "LIVE").contains("speed=80km/h") { panic("the car isn't cruising") }
+
+  for client in clients { client.add("HISTORY\n".bytes) }
+  for client in clients { check_history(read_until(client, "OK\n")) }
 
   tool = net.connect("127.0.0.1", port + 1)
   tool.add("010D\r\n".bytes)
