@@ -22,7 +22,7 @@ pub fn Bay.new(policy: Policy) -> Bay { Bay { car: Car(policy) } }
 pub fn Bay.hand_in(edit self, faults: Set<Fault>) {
   // Whether and why it's refused says nothing about the faults or the mark.
   claim if old @answer is none { succeeds } else { fails Refusal.answered }
-  claim identical(@car, old @car)
+  claim identical(@car, old @car) and identical(@history, old @history)
 
   // It's right exactly if it misses no planted fault and names no other.
   claim if succeeds {

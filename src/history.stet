@@ -16,12 +16,24 @@ pub type History {
   pub readonly for_students: Listing = Listing {},
   with_faults: Listing = Listing {},
 }
+  // Students get just what they would if no fault had ever been planted or repaired.
+  claim @for_students.entries
+    == @with_faults.entries.filter(entry => entry.command is not :plant(_) | :repair(_))
+
+// Whether this command at this time has been put at the end, and nothing else has changed.
+pub spec fn has_added(before: History, after: History, ticks: Size, command: Command) -> Bool {
+  after.with_faults.entries == before.with_faults.entries + [Entry { ticks, command }]
+}
+
+pub spec fn History.is_empty(self) -> Bool { @with_faults.entries.size == 0 }
 
 pub fn History.new() -> History { History {} }
 
 pub fn History.for_instructor(self) -> read Listing { @with_faults }
 
 pub fn History.add(edit self, entry: Entry) {
+  claim has_added(old self, self, entry.ticks, entry.command)
+
   @with_faults.add(entry)
   if entry.command is :action(_) | :clear_by_scan_tool { @for_students.add(entry) }
 }
@@ -29,10 +41,16 @@ pub fn History.add(edit self, entry: Entry) {
 pub type Listing {
   // Oldest first. It's frozen because each change to the workshop copies every bay.
   pub readonly latest: Frozen<List<Entry>> = Frozen.of([]),
-  pub readonly earlier: Size = 0,  // How many are left out.
+  pub readonly earlier: Size = 0,                    // How many are left out.
+  entries: ProofOnly<List<Entry>> = proof_only([]),  // All that were ever added.
 }
+  // The latest 100 are kept in order, and the rest are counted.
+  claim @earlier == max(@entries.size - 100, 0) and @latest.value == @entries[@earlier..]
 
 fn Listing.add(edit self, entry: Entry) {
+  claim @entries == old @entries + [entry]
+
+  @entries = proof_only(@entries + [entry])
   if @latest.size == max_lines { @earlier += 1 }
   @latest = Frozen.of(@latest.last_items(max_lines - 1) + [entry])
 }

@@ -68,6 +68,20 @@ fn apply(edit bay: Bay, change: Change) {
     identical(bay.answer, old bay.answer) and identical(bay.car.computer, old bay.car.computer)
   }
 
+  claim {
+    (before, now) = (old bay.history, (old bay.car).reading().ticks)
+    match change {
+      :plant(fault) => history.has_added(before, bay.history, now, :plant(fault))
+      :repair(fault) => history.has_added(before, bay.history, now, :repair(fault))
+      :reset => bay.history.is_empty()
+    }
+  }
+
+  // Students' lines and their count stay as they were.
+  claim if change is not :reset {
+    identical(bay.history.for_students, old bay.history.for_students)
+  }
+
   ticks = bay.car.reading().ticks
   match change {
     :plant(fault) => {

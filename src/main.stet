@@ -9,6 +9,7 @@ import server/listener
 import ./bay { Bay }
 import ./car { Car }
 import ./codes { Policy, TripCount }
+import ./history { History }
 import ./instructor { Instructor }
 import ./scan_tool
 import ./signals { ticks_per_second }
@@ -19,6 +20,9 @@ import ./workshop { BayCount, BayNumber, Workshop }
 claim never uses Car.plant except [Instructor.carry_out]
 claim never uses Car.repair except [Instructor.carry_out]
 claim never uses Bay.reset except [Instructor.carry_out]
+
+// Nobody else is shown the history that names the faults.
+claim never uses History.for_instructor except [Instructor.carry_out]
 
 // Simulates a car and its engine computer. Set INSTRUCTORS to NAME:TOKEN, with commas for several.
 data Options is cli.Cli {

@@ -5,6 +5,7 @@ import net
 import tasks
 import server/listener
 import ./bay { Bay }
+import ./car { is_cleared }
 import ./history { Entry }
 import ./idle
 import ./obd { Message }
@@ -89,6 +90,15 @@ fn Adapter.ask_car(self, number: BayNumber, request: [u8]) -> List<Message> {
 
 // Service 04, which clears the codes, is the only one that acts on the car.
 fn answer_and_list(edit bay: Bay, request: [u8]) -> List<Message> {
+  // A request either clears the codes and is listed, or changes nothing.
+  claim if request is [0x04] {
+    ticks = (old bay.car).reading().ticks
+    is_cleared(old bay.car, bay.car)
+      and history.has_added(old bay.history, bay.history, ticks, :clear_by_scan_tool)
+  } else {
+    identical(bay, old bay)
+  }
+
   if request is [0x04] {
     bay.history.add(Entry { ticks: bay.car.reading().ticks, command: :clear_by_scan_tool })
   }

@@ -95,6 +95,12 @@ fn respond(line: [u8], socket: net.Conn, tokens: config.Tokens, edit session: Se
 
 // Both happen in one change, so the history has the order in which the commands acted.
 fn act_and_list(edit bay: Bay, action: Action) {
+  claim if succeeds {
+    history.has_added(old bay.history, bay.history, (old bay.car).reading().ticks, :action(action))
+  } else {
+    identical(bay, old bay)
+  }
+
   ticks = bay.car.reading().ticks
   act(edit bay.car, action)
   bay.history.add(Entry { ticks, command: :action(action) })
