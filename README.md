@@ -101,6 +101,26 @@ An answer is right if it names exactly the faults that are planted at that momen
 keeps its mark, so the instructor can send `REPAIR misfire_3 3` and let that team watch its car heal.
 `RESET all` then gives every team a new car and another answer.
 
+## A car's history
+
+Anyone in a bay can send `HISTORY`, to see the accepted commands that have acted on its car, from any
+connection. Each has the car's clock from just before it acted:
+
+    > HISTORY
+    time=0.0s START
+    time=0.0s ACTUATE fuel_pump
+    time=0.0s WAIT 5
+    time=5.0s CLEAR
+    time=5.0s CLEAR by=scan_tool
+
+A command is listed in one spelling however it was typed, and even if it made no difference. Commands
+that only read aren't listed, and nor are `BAY`, `ANSWER`, signing in, stalls or time that passes by
+itself. Only the latest 100 lines are shown, after a line such as `earlier=7` if any are left out.
+`CLEAR` leaves the history, and `RESET` empties it.
+
+A signed-in instructor also sees `PLANT` and `REPAIR`, as in `time=0.0s PLANT air_leak`. Students
+don't, and their `earlier` doesn't count them.
+
 ## The self-tests
 
 | Test | Code | It needs | It fails on | It's suspended by |
@@ -148,6 +168,15 @@ Of the bays:
 - `RESET` leaves a bay with no answer and a new car, which has the same numbers of trips. Only the
   instructor's commands use it, and nothing else that a client sends makes a car.
 
+Of a bay's history:
+
+- A student's command that the car accepts, a scan tool's clearing, `PLANT` and `REPAIR` each add one
+  line at the end, with the clock from just before. A command that the car refuses adds none, and
+  nor does `ANSWER` or a scan tool's other requests. `RESET` empties it.
+- The latest 100 lines are kept in the order they were added, with an exact count of the rest.
+- The lines and the count that are kept for students leave out just `PLANT` and `REPAIR`, which change
+  neither. Only the instructor's commands read the lines that have those.
+
 Of each car, until `RESET` replaces it:
 
 - When a trip ends, a fault is confirmed exactly if the set number of qualifying trips in a row have
@@ -191,6 +220,8 @@ These proofs start from a request that has been parsed, and say nothing of how l
   it names, what `BAYS` shows, and which refusal wins. Random classes also check that nothing done to
   one bay changes what another is told, and that an answer stays until `RESET`.
 - That no reply to a student gives the mark away.
+- How `HISTORY` words its lines, that asking for it changes nothing, that nothing else is listed, and
+  that commands which are sent at once are listed in the order in which they acted.
 - Which setting each `ATSP`, `ATTP` or reset chooses, what a tool is then told, and that one tool's
   setting makes no difference to anyone else.
 - Both protocols: that each line is parsed and reaches the right rule, that a garbled one clears
