@@ -158,54 +158,62 @@ begins as automatic, and `ATZ`, `ATWS` and `ATD` put it back to that.
 
 ## What's proved
 
+Each rule is proved of the code that carries it out. The way there and back is only tested: reading a
+line, signing the instructor in, passing the command to the right rule and the right bay, and wording
+the reply. No proof says how long a reply takes.
+
 Of the bays:
 
-- A student's command changes no bay but its connection's, and a scan tool none but its port's.
-  `PLANT`, `REPAIR` and `RESET` change no bay but those that they name, or else the connection's own.
-- A bay's first answer is accepted, and any later one gets `answered`, whatever the faults and the
-  mark are. Answering leaves the car as it was. The mark is right exactly if the answer names just
-  the faults that are planted then, and a later answer, `PLANT` or `REPAIR` changes neither.
-- `RESET` leaves a bay with no answer and a new car, which has the same numbers of trips. Only the
-  instructor's commands use it, and nothing else that a client sends makes a car.
+- A student's command changes no bay but the one that the student is in, and a scan tool none but its
+  port's. `PLANT`, `REPAIR` and `RESET` change no bay but those that they name, or the instructor's
+  own if they name none.
+- A bay's first answer is accepted, and any later one gets `ERR answered`, whatever the faults and
+  the mark are. Answering leaves the car as it was.
+- An answer is marked right exactly if it names all the faults that are planted then, and no other.
+  A later `ANSWER`, `PLANT` or `REPAIR` changes neither the answer nor its mark.
+- `RESET` leaves a bay with no answer and a new car, which needs as many trips to confirm and heal a
+  fault as the old one. Only the instructor can reset a bay, and no other command makes a new car.
 
 Of a bay's history:
 
 - A student's command that the car accepts, a scan tool's clearing, `PLANT` and `REPAIR` each add one
   line at the end, with the clock from just before. A command that the car refuses adds none, and
-  nor does `ANSWER` or a scan tool's other requests. `RESET` empties it.
+  nor does `ANSWER` or a scan tool's other requests. `RESET` empties the history.
 - The latest 100 lines are kept in the order they were added, with an exact count of the rest.
-- The lines and the count that are kept for students leave out just `PLANT` and `REPAIR`, which change
-  neither. Only the instructor's commands read the lines that have those.
+- Students' history is what it would be without the `PLANT` and `REPAIR` lines, and so is its count.
+  Only the instructor can read those lines.
 
 Of each car, until `RESET` replaces it:
 
 - When a trip ends, a fault is confirmed exactly if the set number of qualifying trips in a row have
-  failed, and a confirmed one is healed exactly if the set number have passed. A trip that doesn't
-  qualify leaves the code as it was. Nothing changes the set numbers once the car is made.
-- Only a code that was once confirmed is ever healed, and only clearing erases such a code. Any
-  other pending code is dropped exactly when a qualifying trip passes, or the codes are cleared.
+  failed, and a confirmed one is healed exactly if the set number have passed. Nothing changes the
+  set numbers.
+- A trip that doesn't qualify confirms, heals and drops nothing, though a failure during it still
+  stores a pending code.
+- A code that has never been confirmed is dropped exactly when a qualifying trip passes, or the codes
+  are cleared. Only a code that has been confirmed can heal, and only clearing erases it.
 - `STOP` counts exactly one trip, and so does a stall. Until a trip ends, time confirms, heals and
   drops nothing, and `WAIT` does just what that much time would. No verdict or unfinished run counts
   toward the next trip.
-- Clearing, from either port, marks every self-test as not yet run, erases every code and leaves the
-  engine as it was. No other request from a scan tool changes the car, and nor does a student's
-  command that the car refuses.
-- While a scan tool's setting is another bus, nothing that it sends reads or changes the car.
-- Nothing but `PLANT` and `REPAIR` changes the faults, and only the instructor's commands use those.
+- Clearing, from either port, marks every self-test as not yet run, erases every code and repairs
+  nothing. No other request from a scan tool changes the car, and nor does a student's command that
+  the car refuses.
+- While a scan tool is set to another bus, nothing that it sends reads or changes the car.
+- Nothing but `PLANT` and `REPAIR` changes the faults, and only the instructor can use those.
 - An actuator test is refused exactly when it cuts the pump or an injector and the car is moving or
   about to. No such test is ever under way while the car moves, and the engine never stalls on the
   road.
-- A self-test runs exactly while the sensors show the conditions in the table, no code suspends it
-  and no actuator test upsets the mixture. It has a verdict only after an unbroken run of the table's
-  length, and fails exactly if its score is one that the table says it fails on. Every finished run
-  of a misfire or sensor test has a verdict.
+- A self-test runs exactly while the sensors show the conditions in the table of self-tests, no code
+  suspends it, and no actuator test is under way but the fan or the lamp.
+- A self-test has a verdict only after an unbroken run as long as the table says, and fails exactly
+  if its score is one that the table says it fails on. Every finished run of a misfire or sensor test
+  has a verdict.
 - A code's snapshot is the reading on which its test first failed, and stays the same for as long as
   the code is kept.
-- `LIVE`, `TESTS`, `CODES` and a scan tool's answers depend on the planted faults only through the
-  sensors and the computer's own state. Planting a fault doesn't change whether or why the car
-  refuses the next command.
-
-These proofs start from a request that has been parsed, and say nothing of how long a reply takes.
+- Two cars with the same sensor readings, whose computers remember the same things, give the same
+  answers to `LIVE`, `TESTS`, `CODES` and a scan tool, whatever faults are planted.
+- Until time passes, planting a fault doesn't change whether or why the car refuses the next command.
+  After that it can, as when a misfire helps to stall the engine.
 
 ## What's only tested
 
