@@ -796,10 +796,53 @@ test "when several students answer for a bay at once, the one that's accepted is
   })
 }
 
+test "REOPEN erases one bay's stray answer, and the team answers once more with the same car"
+    with scenarios {
+  with_three_bays(() => {
+    run("pat", ["PLANT misfire_1 2 3"])
+    for (student, bay) in [("ann", 2), ("bob", 3)] {
+      run(student, ["BAY {bay}", "START", "WAIT 30", "ANSWER lazy_sensor"])
+    }
+
+    before = student_view() + history_of("ann")
+    run("pat", ["REOPEN 2"])
+    expect student_view() + history_of("ann") == before
+    expect ask("pat", "BAYS").lines() == [
+      "bay=1 faults=none codes=none",
+      "bay=2 faults=misfire_1 codes=P0301",
+      "bay=3 faults=misfire_1 codes=P0301 answer=lazy_sensor mark=wrong",
+      "OK",
+    ]
+
+    run("ann", ["ANSWER misfire_1"])
+    expect bay_line(2).ends_with(" answer=misfire_1 mark=right")
+    for who in ["ann", "bob"] { expect ask(who, "ANSWER misfire_1") == answered }
+  })
+}
+
+test "REOPEN is refused as RESET is, and the next answer is marked afresh" with scenarios {
+  with_three_bays(() => {
+    run("ann", ["BAY 3", "ANSWER none"])
+    run("pat", ["PLANT air_leak 3"])
+    for line in ["REOPEN", "REOPEN all"] { expect ask("ann", line) == forbidden }
+    expect ask("ann", "REOPEN 4") == usage and ask("pat", "REOPEN") == no_bay
+    for line in ["REOPEN 3 4", "REOPEN all 3", "REOPEN all all"] {
+      expect ask("pat", line) == usage
+    }
+
+    expect bay_line(3).ends_with(" answer=none mark=right")
+
+    run("pat", ["reopen ALL"])
+    expect bay_line(3) == "bay=3 faults=air_leak codes=none"
+    run("ann", ["ANSWER none"])
+    expect bay_line(3).ends_with(" answer=none mark=wrong")
+  })
+}
+
 test "HELP lists the commands for bays and answers" with scenarios {
   with_server(() => {
     help = ask("ann", "HELP").lines()
-    for verb in ["BAY", "ANSWER", "RESET", "BAYS"] {
+    for verb in ["BAY", "ANSWER", "REOPEN", "RESET", "BAYS"] {
       expect help.count(line => line.starts_with("{verb} ")) == 1
     }
   })
