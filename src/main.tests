@@ -880,6 +880,7 @@ type BayStep =
   | answer(Guess)
   | plant(Fault)
   | repair(Fault)
+  | reopen
   | reset
 
 type BaySteps = List<(OneOfThree, BayStep)> where it.size <= 12
@@ -914,6 +915,12 @@ fn take_bay_step(bay: OneOfThree, step: BayStep, edit model: BayModel) {
       run("pat", ["REPAIR {fault.name} {bay}"])
       model.planted.retain(other => other != fault)
     }
+    :reopen => {
+      before = team_view(bay)
+      run("pat", ["REOPEN {bay}"])
+      model.answer = ""
+      expect team_view(bay) == before
+    }
     :reset => {
       run("pat", ["RESET {bay}"])
       model = BayModel {}
@@ -922,11 +929,12 @@ fn take_bay_step(bay: OneOfThree, step: BayStep, edit model: BayModel) {
   }
 }
 
-fn view_of(bay: Int) -> List<Text> {
+fn team_view(bay: Int) -> List<Text> {
   ["BAY", "LIVE", "TESTS", "CODES", "HISTORY"].map(line => ask("team-{bay}", line))
     + ["0101", "010C", "03", "07"].map(line => answer_to("tool-{bay}", line))
-    + [bay_line(bay)]
 }
+
+fn view_of(bay: Int) -> List<Text> { team_view(bay) + [bay_line(bay)] }
 
 test "whatever is done to one bay, the others stay as they were" (steps: BaySteps) with scenarios {
   with_three_bays(["--confirm-trips", "1"], () => {
@@ -948,6 +956,31 @@ test "whatever is done to one bay, the others stay as they were" (steps: BayStep
       expect bay_line(bay)
         == "bay={bay} faults={in_order(model.planted)}"
           + " codes={if codes.is_empty() { "none" } else { codes.join(",") }}{model.answer}"
+    }
+  })
+}
+
+test "whatever has been done to a bay, REOPEN lets it answer once more and costs it nothing" (
+  steps: BaySteps,
+  guess: Guess,
+) with scenarios {
+  with_three_bays(["--confirm-trips", "1"], () => {
+    // Each bay has a code to lose, and a stray answer.
+    run("pat", ["PLANT misfire_1 all"])
+    var models = List.filled(3, BayModel { planted: [:misfire_1] })
+    for bay in 1..=3 {
+      run("team-{bay}", ["BAY {bay}", "START", "WAIT 6"])
+      take_bay_step(bay, :answer([:lazy_sensor]), edit models[bay - 1])
+    }
+
+    for (bay, step) in steps { take_bay_step(bay, step, edit models[bay - 1]) }
+    for bay in 1..=3 {
+      edit model = models[bay - 1]
+      for step in [BayStep.reopen, :answer(guess), :answer([])] {
+        take_bay_step(bay, step, edit model)
+      }
+
+      expect bay_line(bay).ends_with(model.answer)
     }
   })
 }
