@@ -27,7 +27,8 @@ The rules about a car hold in every bay.
     mark, except through the car's sensors.
 13. Only the instructor's `RESET` replaces a car.
 14. A bay answers once. The answer is right if it names exactly the faults planted at that moment,
-    and it and its mark then stay until `RESET`.
+    and it and its mark then stay until the instructor's `REOPEN` or `RESET` of that bay. `REOPEN`
+    changes no car.
 15. A history's lines are in the order in which the commands acted on the car, even when several
     connections send at once.
 16. A refused command is never listed, and asking for the history changes nothing.
@@ -39,7 +40,7 @@ The rules about a car hold in every bay.
 - Any connection may move to any bay, and hand in that bay's answer.
 - Where several refusals apply, the first of `usage`, `forbidden`, `no_bay` and the rest wins. A
   number that isn't a bay is `usage`, and a refused command changes nothing in any bay.
-- `ANSWER none none` is accepted, and `RESET all all` gets `ERR usage`.
+- `ANSWER none none` is accepted, and `RESET all all` and `REOPEN all all` get `ERR usage`.
 - `PLANT` and `REPAIR` are listed once in each bay that they act on, without the bay numbers or
   `all`. They count toward the instructor's 100 lines and `earlier`.
 - A scan tool's `04` is listed only if it reaches the car, so not while the tool is on another bus.

@@ -66,6 +66,7 @@ The trims add a third more fuel at idle, but much less at 2500 rpm, which is the
 | `ANSWER FAULT...`, `ANSWER none` | Hand in the bay's diagnosis, once |
 | `INSTRUCTOR TOKEN` | Sign this connection in |
 | `PLANT FAULT`, `REPAIR FAULT`, `FAULTS` | For the instructor: `air_leak`, `lazy_sensor`, or `misfire_1` to `misfire_4` |
+| `REOPEN` | For the instructor: erase the bay's answer and mark, if it has any, so that it can answer once more |
 | `RESET` | For the instructor: give the bay a new car, and erase its answer |
 | `BAYS` | For the instructor: list every bay's faults, codes, answer and mark |
 | `HELP`, `QUIT` | List the commands, or disconnect |
@@ -75,8 +76,8 @@ The trims add a third more fuel at idle, but much less at 2500 rpm, which is the
 With `--bays 3`, there are three cars. A connection begins in no bay, and a command about a car gets
 `ERR no_bay` until it has chosen one. Several connections can share a bay.
 
-`PLANT`, `REPAIR` and `RESET` may end with bay numbers, or with `all`, and then act on just those
-bays. So the instructor signs in and sets the faults:
+`PLANT`, `REPAIR`, `REOPEN` and `RESET` may end with bay numbers, or with `all`, and then act on just
+those bays. So the instructor signs in and sets the faults:
 
     > PLANT misfire_3 all
     > REPAIR misfire_3 1
@@ -100,6 +101,9 @@ The team in bay 3 sends the same after `BAY 3`. Both get just `OK`, and a second
 An answer is right if it names exactly the faults that are planted at that moment, in any order. It
 keeps its mark, so the instructor can send `REPAIR misfire_3 3` and let that team watch its car heal.
 `RESET all` then gives every team a new car and another answer.
+
+If an answer was sent to the wrong bay, or before the faults were planted, `REOPEN 2` erases bay 2's
+answer and mark. The team keeps its car as it was, and can answer once more.
 
 ## A car's history
 
@@ -165,12 +169,13 @@ the reply. No proof says how long a reply takes.
 Of the bays:
 
 - A student's command changes no bay but the one that the student is in, and a scan tool none but its
-  port's. `PLANT`, `REPAIR` and `RESET` change no bay but those that they name, or the instructor's
-  own if they name none.
-- A bay's first answer is accepted, and any later one gets `ERR answered`, whatever the faults and
-  the mark are. Answering leaves the car as it was.
+  port's. `PLANT`, `REPAIR`, `REOPEN` and `RESET` change no bay but those that they name, or the
+  instructor's own if they name none.
+- An answer is accepted if the bay has none, and otherwise gets `ERR answered`, whatever the faults
+  and the mark are. Answering leaves the car as it was.
 - An answer is marked right exactly if it names all the faults that are planted then, and no other.
   A later `ANSWER`, `PLANT` or `REPAIR` changes neither the answer nor its mark.
+- `REOPEN` leaves a bay with no answer, and its car as it was. Only the instructor can reopen a bay.
 - `RESET` leaves a bay with no answer and a new car, which needs as many trips to confirm and heal a
   fault as the old one. Only the instructor can reset a bay, and no other command makes a new car.
 
@@ -226,7 +231,7 @@ Of each car, until `RESET` replaces it:
   real time, and that a shutdown waits only for requests that have begun.
 - Which bay a connection is in, that it's shown that bay's car, that an order reaches every bay that
   it names, what `BAYS` shows, and which refusal wins. Random classes also check that nothing done to
-  one bay changes what another is told, and that an answer stays until `RESET`.
+  one bay changes what another is told, and that an answer stays until `REOPEN` or `RESET`.
 - That no reply to a student gives the mark away.
 - How `HISTORY` words its lines, that asking for it changes nothing, that nothing else is listed, and
   that commands which are sent at once are listed in the order in which they acted.

@@ -12,8 +12,8 @@ pub type Mark = right | wrong
 pub data Answer { faults: Set<Fault>, mark: Mark }
 
 pub type Bay { pub car: Car, pub history: History = History(), pub readonly answer: Answer? = none }
-  // An answer and its mark stay until the bay is reset.
-  claim every method except [reset] {
+  // An answer and its mark stay until the bay is reopened or reset.
+  claim every method except [reopen, reset] {
     if old @answer is not none { identical(@answer, old @answer) }
   }
 
@@ -32,6 +32,13 @@ pub fn Bay.hand_in(edit self, faults: Set<Fault>) {
 
   if @answer is not none { fail Refusal.answered }
   @answer = Answer { faults, mark: if faults == @car.engine.faults { :right } else { :wrong } }
+}
+
+// Lets the bay answer once more.
+pub fn Bay.reopen(edit self) {
+  claim @answer is none and identical(@car, old @car)
+
+  @answer = none
 }
 
 pub fn Bay.reset(edit self) {

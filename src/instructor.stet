@@ -64,15 +64,19 @@ pub fn Instructor.carry_out(self, order: Order, own_bay: BayNumber?) -> List<Tex
 
 fn apply(edit bay: Bay, change: Change) {
   // The team can watch a repaired car heal, and keeps its mark.
-  claim if change is not :reset {
+  claim if change is :plant(_) | :repair(_) {
     identical(bay.answer, old bay.answer) and identical(bay.car.computer, old bay.car.computer)
   }
+
+  // Undoing an answer costs the team none of its work on the car.
+  claim if change is :reopen { bay.answer is none and identical(bay.car, old bay.car) }
 
   claim {
     (before, now) = (old bay.history, (old bay.car).reading().ticks)
     match change {
       :plant(fault) => history.has_added(before, bay.history, now, :plant(fault))
       :repair(fault) => history.has_added(before, bay.history, now, :repair(fault))
+      :reopen => identical(bay.history, before)
       :reset => bay.history.is_empty()
     }
   }
@@ -92,6 +96,7 @@ fn apply(edit bay: Bay, change: Change) {
       bay.car.repair(fault)
       bay.history.add(Entry { ticks, command: :repair(fault) })
     }
+    :reopen => bay.reopen()
     :reset => bay.reset()
   }
 }

@@ -16,9 +16,10 @@ import ./signals { ticks_per_second }
 import ./talk
 import ./workshop { BayCount, BayNumber, Workshop }
 
-// Only a signed-in instructor can plant or repair a fault, or replace a car.
+// Only a signed-in instructor can plant or repair a fault, erase an answer, or replace a car.
 claim never uses Car.plant except [Instructor.carry_out]
 claim never uses Car.repair except [Instructor.carry_out]
+claim never uses Bay.reopen except [Instructor.carry_out]
 claim never uses Bay.reset except [Instructor.carry_out]
 
 // Nobody else is shown the history that names the faults.

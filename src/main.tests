@@ -1016,6 +1016,21 @@ test "an answer that races with RESET is erased, or else marked by the new car" 
   })
 }
 
+test "an answer that races with REOPEN is refused, or else is the one that's kept" with scenarios {
+  with_three_bays(() => {
+    run("pat", ["PLANT air_leak 1"])
+    run("ann", ["BAY 1", "ANSWER lazy_sensor"])
+    lines = [("pat", "REOPEN 1"), ("ann", "ANSWER air_leak")]
+    replies = simulate(only: [], () => tasks.map(lines, ((who, line)) => ask(who, line)))
+    if replies == ["OK\n", answered] {
+      expect bay_line(1) == "bay=1 faults=air_leak codes=none"
+    } else {
+      expect replies == ["OK\n", "OK\n"]
+      expect bay_line(1) == "bay=1 faults=air_leak codes=none answer=air_leak mark=right"
+    }
+  })
+}
+
 // ## History
 
 // The lines before the OK.

@@ -25,6 +25,7 @@ table Verb   | arguments: Str | purpose: Str {
   plant      | "FAULT"        | "instructor: give the car a fault"
   repair     | "FAULT"        | "instructor: repair a fault"
   faults     | ""             | "instructor: list the planted faults"
+  reopen     | ""             | "instructor: erase the bay's answer, so that it can answer once more"
   reset      | ""             | "instructor: give the bay a new car, and erase its answer"
   bays       | ""             | "instructor: list every bay's faults, codes, answer and mark"
   help       | ""             | "show this list"
@@ -58,7 +59,7 @@ pub type Query = live | tests | codes
 
 // What only the instructor can ask for.
 pub type Order = change(Change, Target) | list_faults | list_bays | list_history
-pub type Change = plant(Fault) | repair(Fault) | reset
+pub type Change = plant(Fault) | repair(Fault) | reopen | reset
 pub type Target = own_bay | bays(List<BayNumber>)
 
 pub fn parse(line: [u8], bay_count: BayCount) -> Request fails Refusal {
@@ -89,6 +90,7 @@ fn parse_arguments(verb: Verb, arguments: Str, bay_count: BayCount) -> Request? 
     (:instructor, [_, ..]) => :sign_in(arguments)  // A token may have spaces in it.
     (:plant, [fault, ..]) => parse_change(:plant(try parse_fault(fault)), words[1..], bay_count)
     (:repair, [fault, ..]) => parse_change(:repair(try parse_fault(fault)), words[1..], bay_count)
+    (:reopen, _) => parse_change(:reopen, words, bay_count)
     (:reset, _) => parse_change(:reset, words, bay_count)
     (:faults, []) => :order(:list_faults)
     (:bays, []) => :order(:list_bays)
@@ -132,7 +134,7 @@ pub fn help() -> List<Text> {
   commands + [
     "ACTUATOR is one of: {Actuator.all.map(actuator => actuator.name).join(" ")}",
     "FAULT is one of: {Fault.all.map(fault => fault.name).join(" ")}",
-    "PLANT, REPAIR and RESET may end with bay numbers, or with all, to act on those bays",
+    "PLANT, REPAIR, REOPEN and RESET may end with bay numbers, or with all, to act on those bays",
   ]
 }
 
