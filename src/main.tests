@@ -1424,6 +1424,38 @@ test "the server won't start with a number of trips below one" with scenarios {
 }
 
 // `check` is given the moment before the server started.
+fn with_instructors(instructors: Str, check: fn(scenarios.Checkpoint)) {
+  settings: List<Str> = ["--listen", "127.0.0.1:8090", "--scan-tools", "127.0.0.1:35000"]
+  scenarios.run(main, autostart: false, settings: settings, () => {
+    since = checkpoint()
+    scenarios.start(["INSTRUCTORS={instructors}"])
+    check(since)
+  })
+}
+
+// The error is the same whatever the tokens are, so it shows none of them.
+fn expect_short_token_error(since: scenarios.Checkpoint) {
+  expect since.exit_codes() == [2] and since.output().is_empty()
+  expect since.log_lines() == ["error: INSTRUCTORS: every token has to be at least 16 bytes long"]
+}
+
+test "the server won't start if any token is under 16 bytes" with scenarios {
+  instructors =
+    each("pat:7391", "pat:0123456789abcde", "pat:0123456789abcdef,sam:7391", `{"7391":"pat"}`)
+  with_instructors(instructors, expect_short_token_error)
+}
+
+test "a token of 16 bytes signs in" with scenarios {
+  with_instructors(each("pat:0123456789abcdef", `{"0123456789abcdef":"pat"}`), _ => {
+    run("pat", ["INSTRUCTOR 0123456789abcdef", "FAULTS"])
+  })
+}
+
+test "the server starts with no instructors" with scenarios {
+  with_instructors(`{}`, _ => run("ann", ["START"]))
+}
+
+// `check` is given the moment before the server started.
 fn after_start(flags: [Str], check: fn(scenarios.Checkpoint)) {
   var settings: List<Str> = ["INSTRUCTORS=pat:an-Instructors-token", "--listen", "127.0.0.1:8090"]
   settings.extend(flags)
