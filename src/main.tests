@@ -1,5 +1,6 @@
 // These tests run the real main on a simulated network and clock.
 import codec
+import json
 import net
 import tasks
 import server/scenarios { checkpoint, connect_to, send_sigterm, wait, write_bytes }
@@ -1448,6 +1449,55 @@ test "the server won't start if any token is under 16 bytes" with scenarios {
 test "a token of 16 bytes signs in" with scenarios {
   with_instructors(each("pat:0123456789abcdef", `{"0123456789abcdef":"pat"}`), _ => {
     run("pat", ["INSTRUCTOR 0123456789abcdef", "FAULTS"])
+  })
+}
+
+// The characters in a token that could make its size be miscounted.
+const odd_parts: [Str] = ["", ":", "::", " ", "}", "\\", "é", "€€", "éééééé", ",", "\""]
+
+type OddPart = Int where 0 <= it < 11
+type TokenSize = Int where 14 <= it <= 18
+type TokenShapes = List<(OddPart, TokenSize)> where 1 <= it.size <= 3
+type TokenForm = pairs | json | spaced_json | escaped_json
+
+fn TokenForm.setting(self, name: Str, tokens: [Text]) -> Text {
+  members = tokens
+    .map(each_token => match self {
+      :pairs => "{name}:{each_token}"
+      :json => "{json.quote(each_token)}:\"{name}\""
+      :spaced_json => " {json.quote(each_token)} : \"{name}\"\n"
+      :escaped_json => {
+        "\"{each_token.char_list().map(c => "\\u{Int(c).hex(4)}").join("")}\":\"{name}\""
+      }
+    })
+    .join(",")
+
+  match self {
+    :pairs => members
+    :json | :escaped_json => "\{{members}}"
+    :spaced_json => "\n \{{members}} "
+  }
+}
+
+test "in any form, the server starts exactly if every token has 16 bytes" (shapes: TokenShapes)
+    with scenarios {
+  var tokens = List<Text>()
+  for index, (part, size) in shapes {
+    tokens.push("{index}{odd_parts[part]}{"x".repeat(size - 1 - odd_parts[part].size)}")
+  }
+
+  // Pairs can't hold a comma or a quote.
+  form = each(TokenForm.all)
+  if form is :pairs {
+    tokens = tokens.map(other => other.replace(",", ";").replace("\"", "'"))
+  }
+
+  with_instructors(form.setting(each("pat", "a-name-of-over-16-bytes"), tokens), since => {
+    if shapes.all(((_, size)) => size >= 16) {
+      for each_token in tokens { run("pat", ["INSTRUCTOR {each_token}"]) }
+    } else {
+      expect_short_token_error(since)
+    }
   })
 }
 
