@@ -32,6 +32,8 @@ The rules about a car hold in every bay.
 15. A history's lines are in the order in which the commands acted on the car, even when several
     connections send at once.
 16. A refused command is never listed, and asking for the history changes nothing.
+17. The server never listens with an instructor's token of under 16 bytes, and its error shows no
+    token.
 
 ## Other rules
 - Each bay has one car, which everyone in that bay shares. Its codes outlive the engine being
@@ -76,7 +78,7 @@ The rules about a car hold in every bay.
   nothing.
 - Commands and names can be in either case. A token is the rest of its line, and has to match
   exactly, including any spaces inside it.
-- An instructor's token of under 16 bytes gets a warning when the server starts, and is accepted.
+- A token's size is its bytes in UTF-8, once any JSON escapes have been read.
 - The text port ignores blank lines, and on the scan tools' port one repeats the last command,
   unless that was a reset.
 - The scan tools' port ignores spaces, tabs, line feeds and NULs, and no other byte. An unknown `AT`,

@@ -13,8 +13,9 @@ a diagnosis to be marked.
     echo $INSTRUCTORS
     tmp/main --listen 127.0.0.1:7000 --scan-tools 127.0.0.1:35000
 
-The instructor's token is the part after the colon. For a classroom, listen on an address that the
-students can reach. Students don't sign in, and nothing is encrypted, so keep to a network you trust.
+The instructor's token is the part after the colon. If any token is under 16 bytes, the server exits
+with 2 before it listens. For a classroom, listen on an address that the students can reach. Students
+don't sign in, and nothing is encrypted, so keep to a network you trust.
 
 | Option | What it does |
 |-|-|
@@ -229,6 +230,7 @@ Of each car, until `RESET` replaces it:
 - The engine's behavior, its sensors, the fuel correction and the lamp.
 - That the options set the numbers of trips and bays and each bay's port, that every car follows
   real time, and that a shutdown waits only for requests that have begun.
+- That a token of under 16 bytes stops the server from starting, in any form of `INSTRUCTORS`.
 - Which bay a connection is in, that it's shown that bay's car, that an order reaches every bay that
   it names, what `BAYS` shows, and which refusal wins. Random classes also check that nothing done to
   one bay changes what another is told, and that an answer stays until `REOPEN` or `RESET`.

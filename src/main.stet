@@ -105,7 +105,7 @@ fn serve_scan_tools(address: net.Address, port: net.Port, bay: BayNumber, bay_co
 fn main() {
   options = cli.read<Options>("engine-computer")
   ports = if options.scan_tools is some(first) { scan_ports(first.port, options.bays) } else { [] }
-  tokens = config.tokens_from_env("INSTRUCTORS")
+  tokens = instructor.read_tokens()
   policy = Policy { confirm_trips: options.confirm_trips, heal_trips: options.heal_trips }
   with Workshop = workshop.new(options.bays, policy) {
     _ = tasks.all(
