@@ -1046,7 +1046,7 @@ test "HISTORY needs a bay and no arguments, and lists nothing that only reads" w
       expect ask(who, "HISTORY") == no_bay and ask(who, "HISTORY 1") == usage
     }
 
-    for line in ["BAY 1", "LIVE", "TESTS", "CODES", "HELP", "ANSWER none"] {
+    for line in ["BAY 1", "LIVE", "TESTS", "CODES", "HELP"] {
       for who in ["ann", "pat"] { _ = ask(who, line) }
     }
 
@@ -1166,6 +1166,46 @@ test "a student can't tell of a planted fault by counting lines" with scenarios 
     expect history_of("pat") == ["earlier=2"] + wait_lines(1, 99) + ["time=100.0s REPAIR air_leak"]
     run("ann", ["WAIT 1"])
     expect history_of("ann") == ["earlier=1"] + wait_lines(1, 100)
+  })
+}
+
+test "only the instructor's history shows when each answer came, and each REOPEN" with scenarios {
+  with_three_bays(() => {
+    run("pat", ["PLANT misfire_3 1"])
+    run("ann", ["BAY 1", "START", "WAIT 30", "answer MISFIRE_3 air_leak misfire_3"])
+    expect ask("ann", "ANSWER none") == answered
+    run("ann", ["ACTUATE injector_3"])
+    run("pat", ["REOPEN 1 1", "BAY 1"])
+    run("ann", ["WAIT 2", "ANSWER none none"])
+    expect history_of("pat") == [
+      "time=0.0s PLANT misfire_3",
+      "time=0.0s START",
+      "time=0.0s WAIT 30",
+      "time=30.0s ANSWER air_leak misfire_3",
+      "time=30.0s ACTUATE injector_3",
+      "time=30.0s REOPEN",
+      "time=30.0s WAIT 2",
+      "time=32.0s ANSWER none",
+    ]
+    expect history_of("ann") == [
+      "time=0.0s START",
+      "time=0.0s WAIT 30",
+      "time=30.0s ACTUATE injector_3",
+      "time=30.0s WAIT 2",
+    ]
+  })
+}
+
+test "ANSWER and REOPEN count toward the instructor's 100 lines, and not a student's"
+    with scenarios {
+  with_three_bays(() => {
+    run("ann", ["BAY 1"])
+    for _ in 0..100 { run("ann", ["WAIT 1"]) }
+    run("ann", ["ANSWER none"])
+    run("pat", ["BAY 1", "REOPEN"])
+    expect history_of("ann") == wait_lines(0, 100)
+    expect history_of("pat")
+      == ["earlier=2"] + wait_lines(2, 98) + ["time=100.0s ANSWER none", "time=100.0s REOPEN"]
   })
 }
 
