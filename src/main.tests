@@ -851,6 +851,21 @@ test "HELP lists the commands for bays and answers" with scenarios {
 
 // ## What a team mustn't learn or suffer
 
+test "no reply to a student depends on which faults were handed in" (first: Guess, second: Guess)
+    with scenarios {
+  with_three_bays(() => {
+    run("pat", ["PLANT air_leak all"])
+    told = [(1, first), (2, second)].map(((bay, guess)) => {
+      run("ann", ["BAY {bay}", "START", "WAIT 6"])
+      replies = [hand_in("ann", guess), hand_in("ann", first)] + student_view() + history_of("ann")
+      run("pat", ["REOPEN {bay}"])
+      replies + student_view() + history_of("ann") + [hand_in("ann", first)]
+    })
+
+    expect told[0] == told[1]
+  })
+}
+
 test "no reply to a student depends on the mark, or on whether an answer names a fault"
     with scenarios {
   with_three_bays(() => {
@@ -894,6 +909,11 @@ fn in_order(faults: [Fault]) -> Text {
   Fault.all.filter(fault => faults.has(fault)).map(fault => fault.name).join(",")
 }
 
+fn hand_in(connection: Str, guess: Guess) -> Text {
+  words = if guess.is_empty() { "none" } else { guess.map(fault => fault.name).join(" ") }
+  ask(connection, "ANSWER {words}")
+}
+
 fn take_bay_step(bay: OneOfThree, step: BayStep, edit model: BayModel) {
   team = "team-{bay}"
   match step {
@@ -903,8 +923,7 @@ fn take_bay_step(bay: OneOfThree, step: BayStep, edit model: BayModel) {
     :clear => run(team, ["CLEAR"])
     :clear_by_tool => expect answer_to("tool-{bay}", "04") == "44"
     :answer(guess) => {
-      words = if guess.is_empty() { "none" } else { guess.map(fault => fault.name).join(" ") }
-      expect ask(team, "ANSWER {words}") == if model.answer.is_empty() { "OK\n" } else { answered }
+      expect hand_in(team, guess) == if model.answer.is_empty() { "OK\n" } else { answered }
       mark = if in_order(guess) == in_order(model.planted) { "right" } else { "wrong" }
       if model.answer.is_empty() { model.answer = " answer={in_order(guess)} mark={mark}" }
     }
@@ -1226,12 +1245,23 @@ const car_commands: [Str] = [
 
 type CarCommand = Int where 0 <= it < 14
 type Person = ann | pat
-type HistoryStep = send(Person, CarCommand) | clear_by_tool | reset
+
+type HistoryStep =
+  | send(Person, CarCommand)
+  | answer(Person, Guess)
+  | reopen(Person)
+  | clear_by_tool
+  | reset
+
 type HistorySteps = List<HistoryStep> where it.size <= 16
 
 fn shortened(lines: [Text]) -> List<Text> {
   if lines.size <= 100 { return copy lines }
   ["earlier={lines.size - 100}"] + lines[lines.size - 100..]
+}
+
+fn is_for_instructor(line: Str) -> Bool {
+  ["PLANT", "REPAIR", "ANSWER", "REOPEN"].any(verb => line.contains(verb))
 }
 
 test "the history is every accepted command, with the time that LIVE showed before it" (
@@ -1251,6 +1281,10 @@ test "the history is every accepted command, with the time that LIVE showed befo
           command = car_commands[index]
           if ask(who.name, command.lower_ascii()) == "OK\n" { lines.push("{time} {command}") }
         }
+        :answer(who, guess) => if hand_in(who.name, guess) == "OK\n" {
+          lines.push("{time} ANSWER {in_order(guess).replace(",", " ")}")
+        }
+        :reopen(who) => if ask(who.name, "reopen all") == "OK\n" { lines.push("{time} REOPEN") }
         :clear_by_tool => {
           expect answer_to("tool-2", "04") == "44"
           lines.push("{time} CLEAR by=scan_tool")
@@ -1262,7 +1296,7 @@ test "the history is every accepted command, with the time that LIVE showed befo
       }
 
       expect history_of("pat") == shortened(lines)
-      expect history_of("ann") == shortened(lines.filter(line => not line.contains("misfire")))
+      expect history_of("ann") == shortened(lines.filter(line => not is_for_instructor(line)))
     }
   })
 }
