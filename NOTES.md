@@ -1,9 +1,7 @@
 # Notes
 
 ## Open questions
-- Should `HISTORY` list `PLANT` and `REPAIR`? They act on the car and the ticket doesn't leave them
-  out, but showing them to a student would break rules 6 and 12. So for now only a signed-in
-  instructor's `HISTORY` lists them. A student's has no trace of them, even in `earlier`.
+None.
 
 ## Rules that must always hold
 The rules about a car hold in every bay.
@@ -23,8 +21,9 @@ The rules about a car hold in every bay.
 10. One tool's setting never changes what another tool or student is told.
 11. Nothing done to one bay, from either port, changes another bay's car or answer, or what its
     students and tools are told.
-12. Nothing that a student is told, including about an answer, reveals the planted faults or the
-    mark, except through the car's sensors.
+12. Nothing that a student is told, including about an answer, reveals which faults were handed
+    in, the mark or the planted faults, except through the car's sensors. So a student's `HISTORY`
+    has no trace of `PLANT`, `REPAIR`, `ANSWER` or `REOPEN`, even in `earlier`.
 13. Only the instructor's `RESET` replaces a car.
 14. A bay answers once. The answer is right if it names exactly the faults planted at that moment,
     and it and its mark then stay until the instructor's `REOPEN` or `RESET` of that bay. `REOPEN`
@@ -43,8 +42,8 @@ The rules about a car hold in every bay.
 - Where several refusals apply, the first of `usage`, `forbidden`, `no_bay` and the rest wins. A
   number that isn't a bay is `usage`, and a refused command changes nothing in any bay.
 - `ANSWER none none` is accepted, and `RESET all all` and `REOPEN all all` get `ERR usage`.
-- `PLANT` and `REPAIR` are listed once in each bay that they act on, without the bay numbers or
-  `all`. They count toward the instructor's 100 lines and `earlier`.
+- `PLANT`, `REPAIR` and `REOPEN` are listed once in each bay that they act on, without the bay numbers
+  or `all`. `REOPEN` is listed even in a bay that had no answer.
 - A scan tool's `04` is listed only if it reaches the car, so not while the tool is on another bus.
 - `RESET` works even while the car moves, and starts the bay's clock again from 0. Students and scan
   tools stay connected, with their settings.

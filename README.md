@@ -119,12 +119,19 @@ connection. Each has the car's clock from just before it acted:
     time=5.0s CLEAR by=scan_tool
 
 A command is listed in one spelling however it was typed, and even if it made no difference. Commands
-that only read aren't listed, and nor are `BAY`, `ANSWER`, signing in, stalls or time that passes by
-itself. Only the latest 100 lines are shown, after a line such as `earlier=7` if any are left out.
+that only read aren't listed, and nor are `BAY`, signing in, stalls or time that passes by itself.
+Only the latest 100 lines are shown, after a line such as `earlier=7` if any are left out.
 `CLEAR` leaves the history, and `RESET` empties it.
 
-A signed-in instructor also sees `PLANT` and `REPAIR`, as in `time=0.0s PLANT air_leak`. Students
-don't, and their `earlier` doesn't count them.
+A signed-in instructor also sees each accepted `PLANT`, `REPAIR`, `ANSWER` and `REOPEN`, and they
+count toward the instructor's 100 lines and `earlier`. An answer shows each fault once, in the order
+of `FAULTS`, or `none`:
+
+    time=0.0s PLANT air_leak
+    time=30.0s ANSWER air_leak misfire_3
+    time=30.0s REOPEN
+
+Students see none of those, and their `earlier` doesn't count them.
 
 ## The self-tests
 
@@ -182,12 +189,13 @@ Of the bays:
 
 Of a bay's history:
 
-- A student's command that the car accepts, a scan tool's clearing, `PLANT` and `REPAIR` each add one
-  line at the end, with the clock from just before. A command that the car refuses adds none, and
-  nor does `ANSWER` or a scan tool's other requests. `RESET` empties the history.
+- A student's command that the car accepts, a scan tool's clearing, an accepted `ANSWER`, `PLANT`,
+  `REPAIR` and `REOPEN` each add one line at the end, with the clock from just before. A command that
+  the car refuses adds none, and nor does a refused `ANSWER` or a scan tool's other requests. `RESET`
+  empties the history.
 - The latest 100 lines are kept in the order they were added, with an exact count of the rest.
-- Students' history is what it would be without the `PLANT` and `REPAIR` lines, and so is its count.
-  Only the instructor can read those lines.
+- Students' history is what it would be without the `PLANT`, `REPAIR`, `ANSWER` and `REOPEN` lines,
+  and so is its count. Only the instructor can read those lines.
 
 Of each car, until `RESET` replaces it:
 
@@ -234,7 +242,7 @@ Of each car, until `RESET` replaces it:
 - Which bay a connection is in, that it's shown that bay's car, that an order reaches every bay that
   it names, what `BAYS` shows, and which refusal wins. Random classes also check that nothing done to
   one bay changes what another is told, and that an answer stays until `REOPEN` or `RESET`.
-- That no reply to a student gives the mark away.
+- That no reply to a student gives away the mark, or which faults were handed in.
 - How `HISTORY` words its lines, that asking for it changes nothing, that nothing else is listed, and
   that commands which are sent at once are listed in the order in which they acted.
 - Which setting each `ATSP`, `ATTP` or reset chooses, what a tool is then told, and that one tool's

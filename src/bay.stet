@@ -3,7 +3,7 @@
 import ./car { Car }
 import ./codes { Policy }
 import ./engine { Fault }
-import ./history { History }
+import ./history { Entry, History }
 import ./refusal { Refusal }
 
 pub type Mark = right | wrong
@@ -22,7 +22,16 @@ pub fn Bay.new(policy: Policy) -> Bay { Bay { car: Car(policy) } }
 pub fn Bay.hand_in(edit self, faults: Set<Fault>) {
   // Whether and why it's refused says nothing about the faults or the mark.
   claim if old @answer is none { succeeds } else { fails Refusal.answered }
-  claim identical(@car, old @car) and identical(@history, old @history)
+  claim identical(@car, old @car)
+
+  // It's listed if it's accepted, and students' lines and their count stay as they were.
+  claim if succeeds {
+    history.has_added(old @history, @history, @car.reading().ticks, :answer(faults))
+  } else {
+    identical(@history, old @history)
+  }
+
+  claim identical(@history.for_students, old @history.for_students)
 
   // It's right exactly if it misses no planted fault and names no other.
   claim if succeeds {
@@ -32,6 +41,7 @@ pub fn Bay.hand_in(edit self, faults: Set<Fault>) {
 
   if @answer is not none { fail Refusal.answered }
   @answer = Answer { faults, mark: if faults == @car.engine.faults { :right } else { :wrong } }
+  @history.add(Entry { ticks: @car.reading().ticks, command: :answer(faults) })
 }
 
 // Lets the bay answer once more.

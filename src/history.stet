@@ -1,24 +1,33 @@
-// What has been done to a bay's car.
+// What has been done to a bay's car, and when its answers came.
 import ./engine { Fault }
 import ./protocol { Action }
 
 const max_lines = 100
 
-pub type Command = action(Action) | clear_by_scan_tool | plant(Fault) | repair(Fault)
+pub type Command =
+  | action(Action)
+  | clear_by_scan_tool
+  | plant(Fault)
+  | repair(Fault)
+  | answer(Set<Fault>)
+  | reopen
 
 pub data Entry {
   ticks: Size,  // The car's clock just before the command acted.
   command: Command,
 }
 
-// Students have a listing of their own, since even a count or a gap would tell of a planted fault.
+// Students have a listing of their own, since even a count or a gap would tell of a planted fault
+// or an answer.
 pub type History {
   pub readonly for_students: Listing = Listing {},
   with_faults: Listing = Listing {},
 }
-  // Students get just what they would if no fault had ever been planted or repaired.
-  claim @for_students.entries
-    == @with_faults.entries.filter(entry => entry.command is not :plant(_) | :repair(_))
+  // Students get just what they would if no fault had ever been planted or repaired, and no answer
+  // handed in or erased.
+  claim @for_students.entries == @with_faults.entries.filter(
+    entry => entry.command is not :plant(_) | :repair(_) | :answer(_) | :reopen
+  )
 
 // Whether this command at this time has been put at the end, and nothing else has changed.
 pub spec fn has_added(before: History, after: History, ticks: Size, command: Command) -> Bool {

@@ -5,11 +5,10 @@ import settings
 import server/auth_throttle
 import server/config
 import ./bay { Bay }
-import ./engine { Fault }
 import ./history { Entry }
 import ./protocol { Change, Order }
 import ./refusal { Refusal }
-import ./reports
+import ./reports { fault_names }
 import ./self_tests { SelfTest }
 import ./workshop { BayNumber, Workshop }
 
@@ -74,7 +73,7 @@ pub fn Instructor.carry_out(self, order: Order, own_bay: BayNumber?) -> List<Tex
     }
     :list_faults => {
       number = own_bay else fail Refusal.no_bay
-      workshop.read_bay(number, bay => names(bay.car.engine.faults))
+      workshop.read_bay(number, bay => fault_names(bay.car.engine.faults))
     }
     :list_history => {
       number = own_bay else fail Refusal.no_bay
@@ -100,7 +99,7 @@ fn apply(edit bay: Bay, change: Change) {
     match change {
       :plant(fault) => history.has_added(before, bay.history, now, :plant(fault))
       :repair(fault) => history.has_added(before, bay.history, now, :repair(fault))
-      :reopen => identical(bay.history, before)
+      :reopen => history.has_added(before, bay.history, now, :reopen)
       :reset => bay.history.is_empty()
     }
   }
@@ -120,7 +119,10 @@ fn apply(edit bay: Bay, change: Change) {
       bay.car.repair(fault)
       bay.history.add(Entry { ticks, command: :repair(fault) })
     }
-    :reopen => bay.reopen()
+    :reopen => {
+      bay.reopen()
+      bay.history.add(Entry { ticks, command: :reopen })
+    }
     :reset => bay.reset()
   }
 }
@@ -128,13 +130,9 @@ fn apply(edit bay: Bay, change: Change) {
 fn summary(bay: Bay) -> Text {
   diagnostics = bay.car.computer.diagnostics
   codes = SelfTest.all.filter(test => diagnostics.record(test).is_open()).map(test => "{test.code}")
-  line = "faults={listed(names(bay.car.engine.faults))} codes={listed(codes)}"
+  line = "faults={listed(fault_names(bay.car.engine.faults))} codes={listed(codes)}"
   answer = bay.answer else return line
-  "{line} answer={listed(names(answer.faults))} mark={answer.mark.name}"
-}
-
-fn names(faults: Set<Fault>) -> List<Text> {
-  Fault.all.filter(fault => faults.has(fault)).map(fault => "{fault.name}")
+  "{line} answer={listed(fault_names(answer.faults))} mark={answer.mark.name}"
 }
 
 fn listed(items: [Text]) -> Text {

@@ -1,6 +1,7 @@
 // Words the answers to queries.
 import ./car { Car, looks_the_same }
 import ./codes { Record }
+import ./engine { Fault }
 import ./fuel { Trim }
 import ./history { Command, Listing }
 import ./protocol { Query }
@@ -99,7 +100,14 @@ fn command_text(command: Command) -> Text {
     :clear_by_scan_tool => "CLEAR by=scan_tool"
     :plant(fault) => "PLANT {fault.name}"
     :repair(fault) => "REPAIR {fault.name}"
+    :answer(faults) if faults.is_empty() => "ANSWER none"
+    :answer(faults) => "ANSWER {fault_names(faults).join(" ")}"
+    :reopen => "REOPEN"
   }
+}
+
+pub fn fault_names(faults: Set<Fault>) -> List<Text> {
+  Fault.all.filter(fault => faults.has(fault)).map(fault => "{fault.name}")
 }
 
 fn clock(ticks: Size) -> Text { "time={tenths(ticks)}s" }
