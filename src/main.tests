@@ -305,7 +305,7 @@ test "a scan tool clears the same codes that a student sees" with scenarios {
 
 test "a garbled line from a scan tool closes the connection, and clears nothing" with scenarios {
   with_scan_tool(() => {
-    // From here on, anything that's mistaken for a blank line would clear the codes again.
+    // From here on, anything that repeated the last command would clear the codes again.
     expect scan("04") == "04\r44\r\r>"
     run("pat", ["INSTRUCTOR {token}", "PLANT misfire_3", "START", "WAIT 5"])
 
@@ -351,9 +351,9 @@ test "on either port, a stray byte in a command stops it from running, unless it
         expect clears_codes("tool", concat(["0", [stray], "4\r"])) == (is_blank or stray == '4')
         expect clears_codes("tool", concat([[stray], "04\r"])) == is_blank
 
-        // Only a blank line repeats a command.
+        // No line repeats a clearing, even a blank one.
         expect clears_codes("tool", "04\r")
-        expect clears_codes("tool", [stray, '\r']) == is_blank
+        expect not clears_codes("tool", [stray, '\r'])
       }
     }
   })
@@ -507,7 +507,8 @@ fn expect_answer(tool: Str, bus: Str, request: Str) {
     expect answer_to(tool, request) == answer_to("tool", request)
   } else {
     before = student_view()
-    for line in [request, ""] { expect answer_to(tool, line) == no_connection }
+    expect answer_to(tool, request) == no_connection
+    expect answer_to(tool, "") == if request == "04" { "?" } else { no_connection }
     expect student_view() == before
   }
 }
@@ -1111,8 +1112,8 @@ test "each clearing by a scan tool that reaches the car is listed, and a stall i
   with_three_bays(() => {
     run("ann", ["BAY 3", "START", "ACTUATE fuel_pump", "WAIT 5", "CLEAR"])
     expect ask("ann", "LIVE").contains(" rpm=0 ")
-    expect ["03", "04", "", "ATSP6", "04"].map(line => answer_to("tool-3", line))
-      == [no_codes, "44", "44", "OK", no_connection]
+    expect ["03", "04", "", "04", "ATSP6", "04"].map(line => answer_to("tool-3", line))
+      == [no_codes, "44", "?", "44", "OK", no_connection]
     expect history_of("ann") == [
       "time=0.0s START",
       "time=0.0s ACTUATE fuel_pump",
@@ -1331,6 +1332,21 @@ test "commands that are sent at once are listed in an order that gives the same 
 fn carry_out(command: Str, bay: Int) -> Bool {
   if command == "CLEAR by=scan_tool" { return answer_to("tool-{bay}", "04") == "44" }
   ask(command, command) == "OK\n"
+}
+
+// ## Blank lines from a scan tool
+
+test "a blank line doesn't repeat a request to clear" with scenarios {
+  with_three_bays(() => {
+    run("pat", ["PLANT misfire_1 1"])
+    expect answer_to("tool-1", "04") == "44"
+    run("ann", ["BAY 1", "START", "WAIT 30", "STOP", "START", "WAIT 30", "STOP"])
+    for line in ["", "   "] { expect answer_to("tool-1", line) == "?" }
+    for line in ["03", ""] { expect answer_to("tool-1", line) == "43 03 01 00 00 00 00" }
+    expect answer_to("tool-1", "041") == "44" and answer_to("tool-1", "") == "?"
+    expect history_of("ann").count(line => line.ends_with(" CLEAR by=scan_tool")) == 2
+    expect ["ATSP6", "04", ""].map(line => answer_to("tool-1", line)) == ["OK", no_connection, "?"]
+  })
 }
 
 // ## Shutting down
