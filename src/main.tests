@@ -1349,6 +1349,61 @@ test "a blank line doesn't repeat a request to clear" with scenarios {
   })
 }
 
+const clearing_lines: [Str] = ["04", " 0 4 ", "040", "041", "04f"]
+const blank_lines: [Str] = ["", "  ", "\n", "\t\u{0} "]
+
+const other_lines: [Str] = [
+  "0400",
+  "04001",
+  "0104",
+  "07",
+  "4",
+  "ATSP6",
+  "ATSP0",
+  "ATI",
+  "STI",
+  "\u{7f}",
+]
+
+type ClearingLine = Int where 0 <= it < 5
+type BlankLine = Int where 0 <= it < 4
+type OtherLine = Int where 0 <= it < 10
+type ToolLine = clearing(ClearingLine) | blank(BlankLine) | other(OtherLine)
+type ToolLines = List<ToolLine> where it.size <= 12
+
+test "only a line that asks to clear does, and a blank line repeats anything else" (
+  lines: ToolLines,
+) with scenarios {
+  with_three_bays(() => {
+    run("pat", ["BAY 1", "PLANT misfire_1", "START"])
+    var is_on_car = true, after_blank: Text = "OK", clearings = 0
+    for line in lines {
+      // There's always a code to lose.
+      run("pat", ["WAIT 5"])
+      before = ask("pat", "CODES")
+      expect before.starts_with("P0301 ")
+
+      match line {
+        :clearing(index) => {
+          expect answer_to("tool-1", clearing_lines[index])
+            == if is_on_car { "44" } else { no_connection }
+          after_blank = "?"
+        }
+        :blank(index) => expect answer_to("tool-1", blank_lines[index]) == after_blank
+        :other(index) => {
+          after_blank = answer_to("tool-1", other_lines[index])
+          if other_lines[index].starts_with("ATSP") { is_on_car = other_lines[index] == "ATSP0" }
+        }
+      }
+
+      is_cleared = line is :clearing(_) and is_on_car
+      if is_cleared { clearings += 1 }
+      expect ask("pat", "CODES") == if is_cleared { "OK\n" } else { before }
+      expect ask("pat", "HISTORY").count(" CLEAR by=scan_tool") == clearings
+    }
+  })
+}
+
 // ## Shutting down
 
 fn expect_quick_exit() {

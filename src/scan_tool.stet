@@ -62,6 +62,12 @@ fn Adapter.respond(edit self, bay: BayNumber, line: Str) -> List<Text>? {
   // No line gets around the setting, even by changing it.
   claim if old @bus is :other(_) { Adapter.ask_car never called }
 
+  // Whatever came before, only a line that itself says 04, with at most a count, clears the codes.
+  claim before Adapter.ask_car(_, _, request) {
+    digits = line.replace(" ", "").upper_ascii()
+    if request is [0x04] { digits.starts_with("04") and digits.size <= 3 }
+  }
+
   // An empty line repeats the last command.
   typed = line.replace(" ", "").upper_ascii()
   command = if typed.is_empty() { copy @last_command } else { typed }
