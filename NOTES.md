@@ -33,6 +33,7 @@ The rules about a car hold in every bay.
 16. A refused command is never listed, and asking for the history changes nothing.
 17. The server never listens with an instructor's token of under 16 bytes, and its error shows no
     token.
+18. A scan tool erases codes only by a line that itself asks for that.
 
 ## Other rules
 - Each bay has one car, which everyone in that bay shares. Its codes outlive the engine being
@@ -79,7 +80,8 @@ The rules about a car hold in every bay.
   exactly, including any spaces inside it.
 - A token's size is its bytes in UTF-8, once any JSON escapes have been read.
 - The text port ignores blank lines, and on the scan tools' port one repeats the last command,
-  unless that was a reset.
+  unless that was a reset or a request to clear. Then it gets `?`, however often it's sent.
+- The count after a request, as in `041`, is any one hex digit, so `040` and `04F` also ask to clear.
 - The scan tools' port ignores spaces, tabs, line feeds and NULs, and no other byte. An unknown `AT`,
   `ST` or `VT` command, a lone digit or a line of DELs gets `?` and keeps the connection.
 - However many bays there are, their scan tools' ports share about half of the connections that the

@@ -151,6 +151,9 @@ The second port acts as an ELM327 Wi-Fi adapter on an ISO 9141-2 car. It answers
 (live values and readiness), 02 (snapshots), 03 (confirmed codes), 04 (clear) and 07 (pending codes).
 Driving and actuator tests need the first port. It hasn't been tried with a commercial tool.
 
+A blank line repeats the last command. But after a request to clear, which is `04` alone or with a
+count digit as in `041`, it gets `?` and changes nothing.
+
 Each bay has its own port for scan tools: bay 1 has the one in `--scan-tools`, bay 2 the next, and so
 on. With port 0, each takes any free port. The server prints them as it starts, as in
 `listening for scan tools in bay 3 on 127.0.0.1:35002`. It exits with 2 if one would be past 65535,
@@ -213,6 +216,8 @@ Of each car, until `RESET` replaces it:
   nothing. No other request from a scan tool changes the car, and nor does a student's command that
   the car refuses.
 - While a scan tool is set to another bus, nothing that it sends reads or changes the car.
+- A scan tool clears the codes only by a line that itself is `04`, with at most one more character
+  besides blanks. So a blank line never does.
 - Nothing but `PLANT` and `REPAIR` changes the faults, and only the instructor can use those.
 - An actuator test is refused exactly when it cuts the pump or an injector and the car is moving or
   about to. No such test is ever under way while the car moves, and the engine never stalls on the

@@ -68,7 +68,7 @@ fn Adapter.respond(edit self, bay: BayNumber, line: Str) -> List<Text>? {
     if request is [0x04] { digits.starts_with("04") and digits.size <= 3 }
   }
 
-  // An empty line repeats the last command.
+  // An empty line repeats the last command, unless that asked to clear the codes.
   typed = line.replace(" ", "").upper_ascii()
   command = if typed.is_empty() { copy @last_command } else { typed }
   @last_command = command
@@ -82,6 +82,10 @@ fn Adapter.respond(edit self, bay: BayNumber, line: Str) -> List<Text>? {
 
   request = try parse_request(command)
   if request.is_empty() { return ["?"] }
+
+  // A bare Enter would erase whatever codes have been stored since.
+  if typed.is_empty() and request is [0x04] { return ["?"] }
+
   if @bus is :other(_) { return ["UNABLE TO CONNECT"] }
   messages = @ask_car(bay, request)
   if messages.is_empty() { ["NO DATA"] } else { messages.map(message => @show(message)) }
