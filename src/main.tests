@@ -1404,6 +1404,27 @@ test "only a line that asks to clear does, and a blank line repeats anything els
   })
 }
 
+// ## Settings that make no difference
+
+test "a line that only begins like a setting gets a question mark" with scenarios {
+  with_three_bays(() => {
+    for line in [
+      "AT START", "AT STOP", "ATATSP6", "ATSTATUS", "ATSHOW", "ATALL", "ATM10", "ATPCX", "ATCAFE",
+      "ATST", "ATST123", "ATAT3", "ATSH7E", "ATAT1\nATSP6",
+    ] {
+      expect answer_to("tool-1", line) == "?"
+    }
+
+    expect answer_to("tool-1", "ATDPN") == "A3"
+    for line in [
+      "ATST32", "at st a", "ATSH7E0", "AT SH 68 6A F1", "ATSH18DA10F1", "ATAT2", "ATM0", "ATCAF1",
+      "ATPC", "ATAL",
+    ] {
+      expect answer_to("tool-1", line) == "OK"
+    }
+  })
+}
+
 // ## Shutting down
 
 fn expect_quick_exit() {
