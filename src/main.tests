@@ -1425,6 +1425,60 @@ test "a line that only begins like a setting gets a question mark" with scenario
   })
 }
 
+// All that may follow AT, apart from a choice of bus. A # stands for any hex digit.
+const idle_settings: [Str] = [
+  "ST#", "ST##", "SH###", "SH######", "SH########", "AT0", "AT1", "AT2", "M0", "M1", "CAF0", "CAF1",
+  "PC", "AL",
+]
+
+const other_settings: [Str] = [
+  "Z", "WS", "D", "I", "@1", "DP", "DPN", "RV", "E0", "E1", "L0", "L1", "S0", "S1", "H0", "H1",
+]
+
+fn has_form(setting: Str, form: Str) -> Bool {
+  if setting.size != form.size { return false }
+  for index, byte in form.bytes {
+    if not (if byte == '#' { "0123456789ABCDEF" } else { form[index..=index] }).has(
+      setting[index]
+    ) {
+      return false
+    }
+  }
+
+  true
+}
+
+// Each form cut short, and with a character changed or added at each place.
+fn near_misses(form: Str) -> List<Text> {
+  whole = form.replace("#", "E")
+  var settings = List<Text>()
+  for at in 0..=whole.size {
+    (start, rest) = (whole[..at], whole[at..])
+    settings.push(start)
+    for stray in ["0", "1", "2", "3", "9", "A", "F", "G", "/", ":", "@", "+", "é", "AT", "ATSP6"] {
+      settings.push(start + stray + rest)
+      if not rest.is_empty() { settings.push(start + stray + rest[1..]) }
+    }
+  }
+
+  settings
+}
+
+test "near any setting, just the listed forms get OK, and no other line changes anything"
+    with scenarios {
+  form = each(idle_settings + other_settings)
+  with_confirmed_leak(() => {
+    expect answer_to("tool", "ATSP3") == "OK"
+    for setting in near_misses(form).filter(setting => not other_settings.has(setting)) {
+      expected = if idle_settings.any(idle => has_form(setting, idle)) { "OK" } else { "?" }
+      expect answer_to("tool", "AT{setting}") == expected
+      expect answer_to("tool", "at {setting.lower_ascii()} ") == expected
+    }
+
+    expect_bus("tool", "3")
+  })
+}
+
 // ## Shutting down
 
 fn expect_quick_exit() {
