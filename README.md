@@ -171,6 +171,14 @@ its bus with `ATSP` or `ATTP`, where a bus is one character, 1 to 9 or A to C:
 Anything else gets `?` and leaves the setting as it was. Each connection has its own setting, which
 begins as automatic, and `ATZ`, `ATWS` and `ATD` put it back to that.
 
+The settings that make no difference here get `OK` in just these forms, with case and spaces ignored:
+
+- `ATST` and one or two hex digits
+- `ATSH` and three, six or eight hex digits
+- `ATAT0`, `ATAT1`, `ATAT2`, `ATM0`, `ATM1`, `ATCAF0`, `ATCAF1`, `ATPC` and `ATAL`
+
+Any other line that begins like one of them, such as `AT START`, gets `?` and changes no setting.
+
 ## What's proved
 
 Each rule is proved of the code that carries it out. The way there and back is only tested: reading a
@@ -252,6 +260,7 @@ Of each car, until `RESET` replaces it:
   that commands which are sent at once are listed in the order in which they acted.
 - Which setting each `ATSP`, `ATTP` or reset chooses, what a tool is then told, and that one tool's
   setting makes no difference to anyone else.
+- Which other `AT` commands get `OK`, and what a blank line gets.
 - Both protocols: that each line is parsed and reaches the right rule, that a garbled one clears
   nothing, that the replies show the right values, that a snapshot matches what `LIVE` showed,
   signing in, and that students can't list the faults or learn them from any other reply before the

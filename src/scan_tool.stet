@@ -118,12 +118,21 @@ fn answer_and_list(edit bay: Bay, request: [u8]) -> List<Message> {
 
 // An odd digit at the end says how many messages to wait for, and here there's no waiting.
 fn parse_request(digits: Str) -> List<u8>? {
-  if digits.bytes.any(byte => byte.to_digit(16) is none) { return none }
+  if not is_hex(digits) { return none }
   codec.from_hex(digits.first_bytes(digits.size - digits.size % 2))
 }
 
+fn is_hex(text: Str) -> Bool { text.bytes.all(byte => byte.to_digit(16) is not none) }
+
 // Settings for the bus's timing and addresses, which make no difference here.
-const ignored_settings: [Str] = ["ST", "AT", "SH", "M0", "M1", "PC", "CAF", "AL"]
+fn is_ignored_setting(setting: Str) -> Bool {
+  if setting.strip_prefix("ST") is some(time) { return is_hex(time) and time.size is 1 | 2 }
+  if setting.strip_prefix("SH") is some(header) {
+    return is_hex(header) and header.size is 3 | 6 | 8
+  }
+
+  setting is "AT0" | "AT1" | "AT2" | "M0" | "M1" | "CAF0" | "CAF1" | "PC" | "AL"
+}
 
 fn Adapter.configure(edit self, setting: Str) -> Text {
   if (setting.strip_prefix("SP") else setting.strip_prefix("TP")) is some(argument) {
@@ -146,7 +155,7 @@ fn Adapter.configure(edit self, setting: Str) -> Text {
     "L0" | "L1" => @adds_linefeeds = setting == "L1"
     "S0" | "S1" => @adds_spaces = setting == "S1"
     "H0" | "H1" => @shows_headers = setting == "H1"
-    else => if not ignored_settings.any(name => setting.starts_with(name)) { return "?" }
+    else => if not is_ignored_setting(setting) { return "?" }
   }
 
   "OK"
