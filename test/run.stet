@@ -97,6 +97,24 @@ fn port_after(printed: Str, prefix: Str) -> net.Port {
   net.Port.of(number?.to_int() else panic("a port wasn't announced")) else panic("that's no port")
 }
 
+// Fills every bay's history with the longest answers, each of which is erased by one order for all.
+fn check_reopening(instructor: net.Conn, teams: [net.Conn]) {
+  answer = "ANSWER air_leak lazy_sensor misfire_1 misfire_2 misfire_3 misfire_4"
+  _ = ask(instructor, "REOPEN{" 1".repeat(509)}")  // This is as long as a line can be.
+  for _ in 0..60 {
+    for team in teams { _ = ask(team, answer) }
+    _ = ask(instructor, "REOPEN all")
+  }
+
+  history = ask(instructor, "HISTORY")
+  if history.count("s {answer}\n") != 50 or history.count("s REOPEN\n") != 50 {
+    panic("the instructor's history doesn't have the answers")
+  }
+
+  if ask(instructor, "BAYS").contains("answer=") { panic("a bay wasn't reopened") }
+  if ask(teams[1], "HISTORY").contains("ANSWER") { panic("a student was shown an answer") }
+}
+
 // The server gets only 1,024 files, as on some machines, which its 41 ports have to share.
 fn try_most_bays(program: Str) {
   options = "--bays {bays} --listen 127.0.0.1:0 --scan-tools 127.0.0.1:0"
@@ -142,6 +160,7 @@ fn try_most_bays(program: Str) {
     panic("the bays aren't listed as they should be")
   }
 
+  check_reopening(instructor, clients[..bays])
   stop_server(server)
 }
 
