@@ -305,7 +305,7 @@ test "a scan tool clears the same codes that a student sees" with scenarios {
 
 test "a garbled line from a scan tool closes the connection, and clears nothing" with scenarios {
   with_scan_tool(() => {
-    // From here on, anything that repeated the last command would clear the codes again.
+    // The garbled line mustn't be taken for this request, or repeat it.
     expect scan("04") == "04\r44\r\r>"
     run("pat", ["INSTRUCTOR {token}", "PLANT misfire_3", "START", "WAIT 5"])
 
@@ -318,10 +318,13 @@ test "a garbled line from a scan tool closes the connection, and clears nothing"
 }
 
 test "a scan tool that probes for a prompt gets one, and repeats nothing" with scenarios {
+  // A blank line would repeat the first of these.
+  (request, reply) = each(("010D", "41 0D 00"), ("04", "44"))
   with_scan_tool(() => {
-    expect scan("ATE0") == "ATE0\rOK\r\r>" and scan("04") == "44\r\r>"
-    expect scan("\u{7f}\u{7f}") == "?\r\r>"
-    expect scan("010D") == "41 0D 00\r\r>"
+    connect_tool("tool")
+    expect answer_to("tool", request) == reply
+    for line in ["\u{7f}\u{7f}", ""] { expect answer_to("tool", line) == "?" }
+    expect answer_to("tool", "010D") == "41 0D 00"
   })
 }
 
