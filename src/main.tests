@@ -173,6 +173,14 @@ test "TESTS shows each result, and what a waiting test needs" with scenarios {
   })
 }
 
+test "TESTS shows the least that a lazy sensor had to score" with scenarios {
+  with_server(() => {
+    run("pat", ["INSTRUCTOR {token}", "PLANT lazy_sensor", "START", "DRIVE 80", "WAIT 180"])
+    expect ask("pat", "TESTS").lines()[4]
+      == "oxygen_sensor result=failed score=156mV/s min=300mV/s now=running progress=2/20s"
+  })
+}
+
 test "a code keeps the snapshot of when it was first seen" with scenarios {
   with_server(() => {
     run("pat", ["INSTRUCTOR {token}", "PLANT misfire_2"])
@@ -284,6 +292,72 @@ test "a scan tool sets up its adapter, and reads the car that a student drives" 
     for line in ["ATH1", "ATS0"] { expect scan(line) == "OK\r\r>" }
     expect scan("ATL1") == "OK\r\n\r\n>"
     expect scan("010D1") == "486B10410D5061\r\n\r\n>"
+  })
+}
+
+test "a scan tool reads the adapter's name, and the values of a car at rest" with scenarios {
+  with_scan_tool(() => {
+    connect_tool("tool")
+    expect answer_to("tool", "AT@1") == "Teaching Engine Computer"
+    expect answer_to("tool", "VTI") == "?"
+    expect ["0113", "011C", "0106", "0107", "0103"].map(line => answer_to("tool", line))
+      == ["41 13 01", "41 1C 01", "41 06 80", "41 07 80", "41 03 00 00"]
+  })
+}
+
+test "a scan tool keeps its settings through RESET, and can turn each one back" with scenarios {
+  with_scan_tool(() => {
+    connect_tool("tool")
+    for line in ["ATH1", "ATS0", "ATL1"] { _ = scan(line) }
+    run("pat", ["INSTRUCTOR {token}", "RESET"])
+    expect scan("010D") == "486B10410D0011\r\n\r\n>"
+
+    for line in ["ATH0", "ATS1", "ATL0", "ATE1"] { _ = scan(line) }
+    expect scan("010D") == "010D\r41 0D 00\r\r>"
+  })
+}
+
+test "resetting an adapter undoes its settings, and leaves nothing to repeat" with scenarios {
+  (reset, reply) = each(("ATZ", "ELM327 v1.5"), ("ATWS", "ELM327 v1.5"), ("ATD", "OK"))
+  with_scan_tool(() => {
+    connect_tool("tool")
+    expect answer_to("tool", "ATH1") == "OK" and answer_to("tool", reset) == reply
+    expect scan("") == "\r?\r\r>"
+    expect scan("010D") == "010D\r41 0D 00\r\r>"
+  })
+}
+
+test "a new connection has nothing for a blank line to repeat" with scenarios {
+  with_scan_tool(() => { expect scan("") == "\r?\r\r>" })
+}
+
+test "four codes take two lines, each with its header and checksum" with scenarios {
+  with_scan_tool(() => {
+    connect_tool("tool")
+    run("pat", ["INSTRUCTOR {token}"])
+    for cylinder in 1..=4 { run("pat", ["PLANT misfire_{cylinder}"]) }
+    run("pat", ["START", "WAIT 5"])
+    expect answer_to("tool", "ATH1") == "OK"
+    expect answer_to("tool", "07")
+      == "48 6B 10 47 03 01 03 02 03 03 19\r48 6B 10 47 03 04 00 00 00 00 11"
+  })
+}
+
+test "a scan tool sees a confirmed code and its freeze frame, until it heals" with scenarios {
+  requests = ["03", "0101", "020200", "020D00"]
+  flags = [
+    "--stepped", "--scan-tools", "127.0.0.1:35000", "--confirm-trips", "1", "--heal-trips", "1",
+  ]
+  with_flags(flags, () => {
+    connect_tool("tool")
+    run("pat", ["INSTRUCTOR {token}", "PLANT misfire_2", "START", "WAIT 5", "STOP"])
+    expect requests.map(line => answer_to("tool", line))
+      == ["43 03 02 00 00 00 00", "41 01 81 23 20 20", "42 02 00 03 02", "42 0D 00 00"]
+
+    run("pat", ["REPAIR misfire_2", "START", "WAIT 5", "STOP"])
+    expect ask("pat", "CODES").starts_with("P0302 status=healed")
+    expect requests.map(line => answer_to("tool", line))
+      == [no_codes, "41 01 00 23 20 20", "42 02 00 00 00", "NO DATA"]
   })
 }
 
