@@ -1,6 +1,6 @@
 // What has been done to a bay's car, and when its answers came.
+import ./actions { Action }
 import ./engine { Fault }
-import ./protocol { Action }
 
 const max_lines = 100
 

@@ -1,4 +1,5 @@
 // Parses a line from a client. README.md describes the protocol.
+import ./actions { Action }
 import ./actuators { Actuator }
 import ./car { WaitSeconds }
 import ./engine { Fault }
@@ -43,17 +44,6 @@ pub type Request =
   | order(Order)
   | help
   | quit
-
-// What a student can do to the car.
-pub type Action =
-  | start
-  | stop
-  | drive(Speed)
-  | rev(Rpm)
-  | wait(WaitSeconds)
-  | clear_codes
-  | actuate(Actuator)
-  | release
 
 pub type Query = live | tests | codes
 
