@@ -7,7 +7,7 @@ test "of all the answers to any mix of faults, just that mix is right" {
     for named in 0..64 {
       var bay = Bay(Policy { confirm_trips: 2, heal_trips: 3 })
       for fault in Fault.all.reversed() {
-        if faults_in(planted).has(fault) { bay.car.plant(fault) }
+        if faults_in(planted).has(fault) { bay.plant(fault) }
       }
 
       bay.hand_in(faults_in(named))

@@ -4,8 +4,7 @@ import net
 import settings
 import server/auth_throttle
 import server/config
-import ./bay { Bay }
-import ./history { Entry }
+import ./bay { Bay, has_listed }
 import ./protocol { Change, Order }
 import ./refusal { Refusal }
 import ./reports { fault_names }
@@ -94,14 +93,11 @@ fn apply(edit bay: Bay, change: Change) {
   // Undoing an answer costs the team none of its work on the car.
   claim if change is :reopen { bay.answer is none and identical(bay.car, old bay.car) }
 
-  claim {
-    (before, now) = (old bay.history, (old bay.car).reading().ticks)
-    match change {
-      :plant(fault) => history.has_added(before, bay.history, now, :plant(fault))
-      :repair(fault) => history.has_added(before, bay.history, now, :repair(fault))
-      :reopen => history.has_added(before, bay.history, now, :reopen)
-      :reset => bay.history.is_empty()
-    }
+  claim match change {
+    :plant(fault) => has_listed(old bay, bay, :plant(fault))
+    :repair(fault) => has_listed(old bay, bay, :repair(fault))
+    :reopen => has_listed(old bay, bay, :reopen)
+    :reset => bay.history.is_empty()
   }
 
   // Students' lines and their count stay as they were.
@@ -109,20 +105,10 @@ fn apply(edit bay: Bay, change: Change) {
     identical(bay.history.for_students, old bay.history.for_students)
   }
 
-  ticks = bay.car.reading().ticks
   match change {
-    :plant(fault) => {
-      bay.car.plant(fault)
-      bay.history.add(Entry { ticks, command: :plant(fault) })
-    }
-    :repair(fault) => {
-      bay.car.repair(fault)
-      bay.history.add(Entry { ticks, command: :repair(fault) })
-    }
-    :reopen => {
-      bay.reopen()
-      bay.history.add(Entry { ticks, command: :reopen })
-    }
+    :plant(fault) => bay.plant(fault)
+    :repair(fault) => bay.repair(fault)
+    :reopen => bay.reopen()
     :reset => bay.reset()
   }
 }

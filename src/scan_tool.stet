@@ -4,9 +4,6 @@ import codec
 import net
 import tasks
 import server/listener
-import ./bay { Bay }
-import ./car { is_cleared }
-import ./history { Entry }
 import ./idle
 import ./obd { Message }
 import ./workshop { BayNumber, Workshop }
@@ -95,25 +92,7 @@ fn Adapter.ask_car(self, number: BayNumber, request: [u8]) -> List<Message> {
   // A tool that's set to another bus reads nothing from the car, and changes nothing in it.
   proved require @bus is :automatic | :this_car
 
-  workshop.change_bay(number, bay => answer_and_list(edit bay, request))
-}
-
-// Service 04, which clears the codes, is the only one that acts on the car.
-fn answer_and_list(edit bay: Bay, request: [u8]) -> List<Message> {
-  // A request either clears the codes and is listed, or changes nothing.
-  claim if request is [0x04] {
-    ticks = (old bay.car).reading().ticks
-    is_cleared(old bay.car, bay.car)
-      and history.has_added(old bay.history, bay.history, ticks, :clear_by_scan_tool)
-  } else {
-    identical(bay, old bay)
-  }
-
-  if request is [0x04] {
-    bay.history.add(Entry { ticks: bay.car.reading().ticks, command: :clear_by_scan_tool })
-  }
-
-  obd.answer(edit bay.car, request)
+  workshop.change_bay(number, bay => bay.serve_scan_tool(request))
 }
 
 // An odd digit at the end says how many messages to wait for, and here there's no waiting.

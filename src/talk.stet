@@ -3,9 +3,6 @@ import net
 import tasks
 import server/config
 import server/listener
-import ./actions { Action }
-import ./bay { Bay }
-import ./history { Entry }
 import ./idle
 import ./instructor { Instructor }
 import ./protocol
@@ -55,7 +52,7 @@ fn respond(line: [u8], socket: net.Conn, tokens: config.Tokens, edit session: Se
 
   match protocol.parse(line, session.bay_count) {
     :action(action) => {
-      workshop.change_bay(session.own_bay(), bay => act_and_list(edit bay, action))
+      workshop.change_bay(session.own_bay(), bay => bay.act(action))
       accept([])
     }
     :query(query) => {
@@ -89,19 +86,6 @@ fn respond(line: [u8], socket: net.Conn, tokens: config.Tokens, edit session: Se
     :help => accept(protocol.help())
     :quit => Reply { ..accept([]), is_last: true }
   }
-}
-
-// Both happen in one change, so the history has the order in which the commands acted.
-fn act_and_list(edit bay: Bay, action: Action) {
-  claim if succeeds {
-    history.has_added(old bay.history, bay.history, (old bay.car).reading().ticks, :action(action))
-  } else {
-    identical(bay, old bay)
-  }
-
-  ticks = bay.car.reading().ticks
-  actions.perform(edit bay.car, action)
-  bay.history.add(Entry { ticks, command: :action(action) })
 }
 
 fn accept(lines: [Text]) -> Reply {

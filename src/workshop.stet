@@ -60,7 +60,7 @@ fn work_on_each(edit bays: [Bay], chosen: [BayNumber], work: pure fn(edit Bay)) 
 
 pub fn tick() {
   shared_state.change(Workshop, (bays, _) => {
-    for edit bay in bays { bay.car.tick() }
+    for edit bay in bays { bay.tick() }
   })
 }
 
