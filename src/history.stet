@@ -21,29 +21,30 @@ pub data Entry {
 // or an answer.
 pub type History {
   pub readonly for_students: Listing = Listing {},
-  with_faults: Listing = Listing {},
+  for_instructor: Listing = Listing {},
 }
   // Students get just what they would if no fault had ever been planted or repaired, and no answer
   // handed in or erased.
-  claim @for_students.entries == @with_faults.entries.filter(
+  claim @for_students.entries == @for_instructor.entries.filter(
     entry => entry.command is not :plant(_) | :repair(_) | :answer(_) | :reopen
   )
 
 // Whether this command at this time has been put at the end, and nothing else has changed.
 pub spec fn has_added(before: History, after: History, ticks: Size, command: Command) -> Bool {
-  after.with_faults.entries == before.with_faults.entries + [Entry { ticks, command }]
+  after.for_instructor.entries == before.for_instructor.entries + [Entry { ticks, command }]
 }
 
-pub spec fn History.is_empty(self) -> Bool { @with_faults.entries.size == 0 }
+pub spec fn History.is_empty(self) -> Bool { @for_instructor.entries.size == 0 }
 
 pub fn History.new() -> History { History {} }
 
-pub fn History.for_instructor(self) -> read Listing { @with_faults }
+// The field is private, so that main.stet can claim who reads it.
+pub fn History.for_instructor(self) -> read Listing { @for_instructor }
 
 pub fn History.add(edit self, entry: Entry) {
   claim has_added(old self, self, entry.ticks, entry.command)
 
-  @with_faults.add(entry)
+  @for_instructor.add(entry)
   if entry.command is :action(_) | :clear_by_scan_tool { @for_students.add(entry) }
 }
 

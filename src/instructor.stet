@@ -5,6 +5,7 @@ import settings
 import server/auth_throttle
 import server/config
 import ./bay { Bay, has_listed }
+import ./history { Listing }
 import ./protocol { Change, Order }
 import ./refusal { Refusal }
 import ./reports { fault_names }
@@ -44,6 +45,8 @@ pub fn sign_in(socket: net.Conn, token: Str, tokens: config.Tokens) -> Instructo
   }
 }
 
+pub fn Instructor.listing_in(self, bay: Bay) -> read Listing { bay.history.for_instructor() }
+
 // Returns the lines of the reply.
 pub fn Instructor.carry_out(self, order: Order, own_bay: BayNumber?) -> List<Text> {
   // An order changes the bays that it names, or else the connection's own.
@@ -73,10 +76,6 @@ pub fn Instructor.carry_out(self, order: Order, own_bay: BayNumber?) -> List<Tex
     :list_faults => {
       number = own_bay else fail Refusal.no_bay
       workshop.read_bay(number, bay => fault_names(bay.car.engine.faults))
-    }
-    :list_history => {
-      number = own_bay else fail Refusal.no_bay
-      workshop.read_bay(number, bay => reports.history_lines(bay.history.for_instructor()))
     }
     :list_bays => workshop.read_bays(bays => {
       List.filled_by(bays.size, index => "bay={index + 1} {summary(bays[index])}")

@@ -22,8 +22,8 @@ claim never uses Car.repair except [Instructor.carry_out]
 claim never uses Bay.reopen except [Instructor.carry_out]
 claim never uses Bay.reset except [Instructor.carry_out]
 
-// Nobody else is shown the history that names the faults.
-claim never uses History.for_instructor except [Instructor.carry_out]
+// Nobody else is shown the history that names the faults and the answers.
+claim never uses History.for_instructor except [Instructor.listing_in]
 
 // Simulates a car and its engine computer. Set INSTRUCTORS to NAME:TOKEN, with commas for several.
 data Options is cli.Cli {

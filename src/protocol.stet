@@ -48,7 +48,7 @@ pub type Request =
 pub type Query = live | tests | codes
 
 // What only the instructor can ask for.
-pub type Order = change(Change, Target) | list_faults | list_bays | list_history
+pub type Order = change(Change, Target) | list_faults | list_bays
 pub type Change = plant(Fault) | repair(Fault) | reopen | reset
 pub type Target = own_bay | bays(List<BayNumber>)
 

@@ -3,6 +3,7 @@ import net
 import tasks
 import server/config
 import server/listener
+import ./bay { Bay }
 import ./idle
 import ./instructor { Instructor }
 import ./protocol
@@ -25,6 +26,13 @@ type Reply { text: Text, is_last: Bool = false }
 type Session { bay_count: BayCount, bay: BayNumber?, signed_in: Instructor? = none }
 
 fn Session.own_bay(self) -> BayNumber { @bay else fail Refusal.no_bay }
+
+fn Session.history_lines(self, bay: Bay) -> List<Text> {
+  match @signed_in {
+    some(signed_in) => reports.history_lines(signed_in.listing_in(bay))
+    none => reports.history_lines(bay.history.for_students)
+  }
+}
 
 pub fn handle_connection(
   edit connection: listener.Connection,
@@ -58,11 +66,7 @@ fn respond(line: [u8], socket: net.Conn, tokens: config.Tokens, edit session: Se
     :query(query) => {
       accept(workshop.read_bay(session.own_bay(), bay => reports.answer(bay.car, query)))
     }
-    :history => accept(match session.signed_in {
-      some(signed_in) => signed_in.carry_out(:list_history, session.bay)
-      none =>
-        workshop.read_bay(session.own_bay(), bay => reports.history_lines(bay.history.for_students))
-    })
+    :history => accept(workshop.read_bay(session.own_bay(), bay => session.history_lines(bay)))
     :hand_in(faults) => {
       workshop.change_bay(session.own_bay(), bay => bay.hand_in(faults))
       accept([])
