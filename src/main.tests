@@ -9,14 +9,26 @@ import ./engine { Fault }
 
 const token = "an-Instructors-token"
 
-fn with_flags(flags: [Str], scenario: fn()) {
-  var settings: List<Str> = ["INSTRUCTORS=pat:an-Instructors-token", "--listen", "127.0.0.1:8090"]
-  settings.extend(flags)
-  scenarios.run(main, settings: settings, scenario)
+// Every test starts the server here. It may exit at once, so `scenario` is given the moment before
+// it started, to see what it has done since.
+fn start_server(
+  flags: [Str] = [],
+  instructors: Str = "pat:{token}",
+  scenario: fn(scenarios.Checkpoint),
+) {
+  setting = "INSTRUCTORS={instructors}"
+  settings: List<Str> = [setting, "--listen", "127.0.0.1:8090"]
+  scenarios.run(main, autostart: false, settings: settings + flags, () => {
+    since = checkpoint()
+    scenarios.start([])
+    scenario(since)
+  })
 }
 
 // Time is stepped, so that the readings are exact.
-fn with_server(scenario: fn()) { with_flags(["--stepped"], scenario) }
+fn with_server(flags: [Str] = [], scenario: fn()) {
+  start_server(["--stepped"] + flags, _ => scenario())
+}
 
 // Sends a line on the named connection, which stays open, and returns the reply.
 fn ask(connection: Str, line: Str) -> Text {
@@ -41,7 +53,7 @@ test "one student drives, and another sees it" with scenarios {
 
 test "the car follows real time, unless time is stepped" with scenarios {
   (flags, speed) = each((List<Str>(), 51), (["--stepped"], 0))
-  with_flags(flags, () => {
+  start_server(flags, _ => {
     run("ann", ["START", "DRIVE 100"])
     wait(5s)  // Reading the last reply took another tenth of a second.
     expect ask("ann", "LIVE").contains("speed={speed}km/h")
@@ -147,8 +159,7 @@ test "a wrong token closes the connection" with scenarios {
 }
 
 test "an instructor whose token is a phrase can sign in" with scenarios {
-  settings: List<Str> = ["INSTRUCTORS=pat:a phrase of  five words", "--listen", "127.0.0.1:8090"]
-  scenarios.run(main, settings: settings, () => {
+  start_server(instructors: "pat:a phrase of  five words", _ => {
     run("pat", ["INSTRUCTOR a phrase of  five words\r", "FAULTS"])
     for guess in ["a", "a phrase of five words", "a phrase of  five words more"] {
       expect ask("ann", "INSTRUCTOR {guess}").starts_with("ERR wrong_token")
@@ -198,7 +209,7 @@ test "a code keeps the snapshot of when it was first seen" with scenarios {
 
 test "the numbers of trips can be set, and CLEAR keeps them" with scenarios {
   is_cleared = each(false, true)
-  with_flags(["--stepped", "--confirm-trips", "3", "--heal-trips", "1"], () => {
+  with_server(["--confirm-trips", "3", "--heal-trips", "1"], () => {
     if is_cleared { run("ann", ["CLEAR"]) }
     run("pat", ["INSTRUCTOR {token}", "PLANT misfire_2"])
     for status in ["pending failed_trips=1/3", "pending failed_trips=2/3", "confirmed"] {
@@ -268,8 +279,8 @@ test "if one student drives off as another cuts the fuel pump, one of them is re
 
 // ## Scan tools
 
-fn with_scan_tool(scenario: concurrent fn()) {
-  with_flags(["--stepped", "--scan-tools", "127.0.0.1:35000"], () => {
+fn with_scan_tool(flags: [Str] = [], scenario: concurrent fn()) {
+  with_server(["--scan-tools", "127.0.0.1:35000"] + flags, () => {
     connect_to("tool", 35000)
     scenario()
   })
@@ -345,10 +356,7 @@ test "four codes take two lines, each with its header and checksum" with scenari
 
 test "a scan tool sees a confirmed code and its freeze frame, until it heals" with scenarios {
   requests = ["03", "0101", "020200", "020D00"]
-  flags = [
-    "--stepped", "--scan-tools", "127.0.0.1:35000", "--confirm-trips", "1", "--heal-trips", "1",
-  ]
-  with_flags(flags, () => {
+  with_scan_tool(["--confirm-trips", "1", "--heal-trips", "1"], () => {
     connect_tool("tool")
     run("pat", ["INSTRUCTOR {token}", "PLANT misfire_2", "START", "WAIT 5", "STOP"])
     expect requests.map(line => answer_to("tool", line))
@@ -651,7 +659,7 @@ const no_codes = "43 00 00 00 00 00 00"
 // The instructor, pat, has signed in, and nobody is in a bay. Bay 1's scan tool is tool-1, and so
 // on.
 fn with_three_bays(flags: [Str] = [], scenario: concurrent fn()) {
-  with_flags(["--stepped", "--bays", "3", "--scan-tools", "127.0.0.1:35000"] + flags, () => {
+  with_server(["--bays", "3", "--scan-tools", "127.0.0.1:35000"] + flags, () => {
     run("pat", ["INSTRUCTOR {token}"])
     for bay in 1..=3 { connect_tool("tool-{bay}", bay) }
     scenario()
@@ -686,7 +694,7 @@ test "with several bays, a connection begins in none" with scenarios {
 }
 
 test "with one bay, a connection begins in it" with scenarios {
-  with_flags(each(List<Str>(), ["--bays", "1"]), () => {
+  start_server(each(List<Str>(), ["--bays", "1"]), _ => {
     expect ask("ann", "BAY") == "bay=1/1\nOK\n" and ask("ann", "BAY 2") == usage
     run("ann", ["START", "BAY 1", "STOP"])
   })
@@ -705,7 +713,7 @@ test "a command means the connection's bay, and moving changes no car and keeps 
 }
 
 test "every car follows real time, even unattended" with scenarios {
-  with_flags(["--bays", "40"], () => {
+  start_server(["--bays", "40"], _ => {
     run("ann", ["BAY 1", "WAIT 600"])
     run("bob", ["BAY 40"])
     wait(4700ms)  // Reading each reply takes a tenth of a second.
@@ -801,7 +809,7 @@ test "RESET replaces one bay's moving car, and keeps its clients and the numbers
 }
 
 test "a new car follows real time from 0" with scenarios {
-  with_flags([], () => {
+  start_server(_ => {
     run("pat", ["INSTRUCTOR {token}", "WAIT 600", "RESET"])
     wait(2s)  // Reading the last reply took another tenth of a second.
     expect ask("ann", "LIVE").starts_with("time=2.1s ")
@@ -1307,7 +1315,7 @@ test "ANSWER and REOPEN count toward the instructor's 100 lines, and not a stude
 }
 
 test "time that passes by itself shows in the clock, and isn't listed" with scenarios {
-  with_flags([], () => {
+  start_server(_ => {
     run("ann", ["WAIT 600"])
     wait(2s)  // Reading the last reply took another tenth of a second.
     run("ann", ["START"])
@@ -1566,7 +1574,7 @@ fn expect_quick_exit() {
 }
 
 test "a shutdown doesn't wait for an idle client" with scenarios {
-  with_flags([], () => {
+  start_server(_ => {
     run("ann", ["START"])
     expect_quick_exit()
   })
@@ -1584,7 +1592,7 @@ test "a shutdown doesn't wait for tools that end their lines with CR LF or CR NU
 }
 
 test "a shutdown doesn't wait for a tool in each of 40 bays" with scenarios {
-  with_flags(["--bays", "40", "--scan-tools", "127.0.0.1:35000"], () => {
+  start_server(["--bays", "40", "--scan-tools", "127.0.0.1:35000"], _ => {
     for bay in 1..=40 {
       connect_tool("tool-{bay}", bay)
       expect answer_to("tool-{bay}", "03") == no_codes
@@ -1713,22 +1721,7 @@ test "the class runs as it's shown, from planting to marking" with scenarios {
 
 test "the server won't start with a number of trips below one" with scenarios {
   flag = each("--confirm-trips", "--heal-trips")
-  settings: List<Str> = ["INSTRUCTORS=\{}", "--listen", "127.0.0.1:8090", flag, "0"]
-  scenarios.run(main, autostart: false, settings: settings, () => {
-    since = checkpoint()
-    scenarios.start([])
-    expect since.exit_codes() == [2]
-  })
-}
-
-// `check` is given the moment before the server started.
-fn with_instructors(instructors: Str, check: fn(scenarios.Checkpoint)) {
-  settings: List<Str> = ["--listen", "127.0.0.1:8090", "--scan-tools", "127.0.0.1:35000"]
-  scenarios.run(main, autostart: false, settings: settings, () => {
-    since = checkpoint()
-    scenarios.start(["INSTRUCTORS={instructors}"])
-    check(since)
-  })
+  start_server([flag, "0"], `{}`, since => { expect since.exit_codes() == [2] })
 }
 
 // The error is the same whatever the tokens are, so it shows none of them.
@@ -1740,11 +1733,11 @@ fn expect_short_token_error(since: scenarios.Checkpoint) {
 test "the server won't start if any token is under 16 bytes" with scenarios {
   instructors =
     each("pat:7391", "pat:0123456789abcde", "pat:0123456789abcdef,sam:7391", `{"7391":"pat"}`)
-  with_instructors(instructors, expect_short_token_error)
+  start_server(instructors: instructors, expect_short_token_error)
 }
 
 test "a token of 16 bytes signs in" with scenarios {
-  with_instructors(each("pat:0123456789abcdef", `{"0123456789abcdef":"pat"}`), _ => {
+  start_server(instructors: each("pat:0123456789abcdef", `{"0123456789abcdef":"pat"}`), _ => {
     run("pat", ["INSTRUCTOR 0123456789abcdef", "FAULTS"])
   })
 }
@@ -1789,7 +1782,7 @@ test "in any form, the server starts exactly if every token has 16 bytes" (shape
     tokens = tokens.map(other => other.replace(",", ";").replace("\"", "'"))
   }
 
-  with_instructors(form.setting(each("pat", "a-name-of-over-16-bytes"), tokens), since => {
+  start_server(instructors: form.setting(each("pat", "a-name-of-over-16-bytes"), tokens), since => {
     if shapes.all(((_, size)) => size >= 16) {
       for each_token in tokens { run("pat", ["INSTRUCTOR {each_token}"]) }
     } else {
@@ -1799,35 +1792,24 @@ test "in any form, the server starts exactly if every token has 16 bytes" (shape
 }
 
 test "the server starts with no instructors" with scenarios {
-  with_instructors(`{}`, _ => run("ann", ["START"]))
-}
-
-// `check` is given the moment before the server started.
-fn after_start(flags: [Str], check: fn(scenarios.Checkpoint)) {
-  var settings: List<Str> = ["INSTRUCTORS=pat:an-Instructors-token", "--listen", "127.0.0.1:8090"]
-  settings.extend(flags)
-  scenarios.run(main, autostart: false, settings: settings, () => {
-    since = checkpoint()
-    scenarios.start([])
-    check(since)
-  })
+  start_server(instructors: `{}`, _ => run("ann", ["START"]))
 }
 
 test "the server won't start with a number of bays outside 1 to 40" with scenarios {
   count = each("0", "41", "-1", "2.5", "all", "")
-  after_start(["--bays", count], since => { expect since.exit_codes() == [2] })
+  start_server(["--bays", count], since => { expect since.exit_codes() == [2] })
 }
 
 test "the last bay's port can be 65535, and no more" with scenarios {
   (first, codes) = each((65_533, List<Int>()), (65_534, [2]))
-  after_start(["--bays", "3", "--scan-tools", "127.0.0.1:{first}"], since => {
+  start_server(["--bays", "3", "--scan-tools", "127.0.0.1:{first}"], since => {
     expect since.exit_codes() == codes
   })
 }
 
 test "the server exits if one bay's port is in use" with scenarios {
   // The third bay's port would be the one that the students connect to.
-  after_start(["--bays", "3", "--scan-tools", "127.0.0.1:8088"], since => {
+  start_server(["--bays", "3", "--scan-tools", "127.0.0.1:8088"], since => {
     expect since.exit_codes() == [1]
   })
 }
@@ -1838,7 +1820,7 @@ test "the server says where scan tools connect, and names the bay if there are s
     ("1", ["on 127.0.0.1:35000"][..]),
     ("2", ["in bay 1 on 127.0.0.1:35000", "in bay 2 on 127.0.0.1:35001"][..]),
   )
-  after_start(["--bays", count, "--scan-tools", "127.0.0.1:35000"], since => {
+  start_server(["--bays", count, "--scan-tools", "127.0.0.1:35000"], since => {
     lines = since.output().lines().filter(line => line.contains("scan tools"))
     expect lines.map(line => copy line) == places.map(place => "listening for scan tools {place}")
   })
