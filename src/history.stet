@@ -31,7 +31,10 @@ pub type History {
 
 // Whether this command at this time has been put at the end, and nothing else has changed.
 pub spec fn has_added(before: History, after: History, ticks: Size, command: Command) -> Bool {
-  after.for_instructor.entries == before.for_instructor.entries + [Entry { ticks, command }]
+  identical(
+    after.for_instructor.entries,
+    before.for_instructor.entries + [Entry { ticks, command }],
+  )
 }
 
 pub spec fn History.is_empty(self) -> Bool { @for_instructor.entries.size == 0 }
@@ -58,7 +61,7 @@ pub type Listing {
   claim @earlier == max(@entries.size - 100, 0) and @latest.value == @entries[@earlier..]
 
 fn Listing.add(edit self, entry: Entry) {
-  claim @entries == old @entries + [entry]
+  claim identical(@entries, old @entries + [entry])
 
   @entries = proof_only(@entries + [entry])
   if @latest.size == max_lines { @earlier += 1 }
