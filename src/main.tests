@@ -30,10 +30,13 @@ fn with_server(flags: [Str] = [], scenario: fn()) {
   start_server(["--stepped"] + flags, _ => scenario())
 }
 
-// Sends a line on the named connection, which stays open, and returns the reply.
-fn ask(connection: Str, line: Str) -> Text {
-  write_bytes(connection, "{line}\n", 1s).bytes().utf8_lossy()
+// Sends bytes on the named connection, which stays open, and returns all that comes back.
+fn send(connection: Str, bytes: [u8]) -> Text {
+  write_bytes(connection, bytes, 1s).bytes().utf8_lossy()
 }
+
+// Sends a line to the text port, and returns the reply.
+fn ask(connection: Str, line: Str) -> Text { send(connection, "{line}\n") }
 
 // Sends commands that all have to be accepted.
 fn run(connection: Str, lines: [Str]) {
@@ -134,7 +137,7 @@ fn replies_at_rest() -> List<Text> {
 
   var requests: List<Text> = ["03", "04", "07"]
   for pid in 0..=32 { requests += ["01{pid.hex(2)}", "02{pid.hex(2)}00"] }
-  lines.map(line => ask("ann", line)) + requests.map(request => scan(request))
+  lines.map(line => ask("ann", line)) + requests.map(request => scan("tool", request))
 }
 
 test "until the engine runs, no reply to a student depends on what's planted" with scenarios {
@@ -286,32 +289,30 @@ fn with_scan_tool(flags: [Str] = [], scenario: concurrent fn()) {
   })
 }
 
-fn scan(line: Str) -> Text { write_bytes("tool", "{line}\r", 1s).bytes().utf8_lossy() }
-
 test "a scan tool sets up its adapter, and reads the car that a student drives" with scenarios {
   with_scan_tool(() => {
-    expect scan("ATZ") == "ATZ\rELM327 v1.5\r\r>"
-    expect scan("at e0") == "at e0\rOK\r\r>"
-    expect scan("ATSP0") == "OK\r\r>" and scan("ATDPN") == "A3\r\r>"
-    for line in ["ATXYZ", "STI", "1"] { expect scan(line) == "?\r\r>" }
-    expect scan("0902") == "NO DATA\r\r>"
+    expect scan("tool", "ATZ") == "ATZ\rELM327 v1.5"
+    expect scan("tool", "at e0") == "at e0\rOK"
+    expect scan("tool", "ATSP0") == "OK" and scan("tool", "ATDPN") == "A3"
+    for line in ["ATXYZ", "STI", "1"] { expect scan("tool", line) == "?" }
+    expect scan("tool", "0902") == "NO DATA"
 
-    expect scan("01 0d") == "41 0D 00\r\r>"
+    expect scan("tool", "01 0d") == "41 0D 00"
     run("ann", ["START", "DRIVE 80", "WAIT 10"])
-    expect scan("\n") == "41 0D 50\r\r>"
+    expect scan("tool", "\n") == "41 0D 50"
 
-    for line in ["ATH1", "ATS0"] { expect scan(line) == "OK\r\r>" }
-    expect scan("ATL1") == "OK\r\n\r\n>"
-    expect scan("010D1") == "486B10410D5061\r\n\r\n>"
+    for line in ["ATH1", "ATS0"] { expect scan("tool", line) == "OK" }
+    expect send("tool", "ATL1\r") == "OK\r\n\r\n>"
+    expect send("tool", "010D1\r") == "486B10410D5061\r\n\r\n>"
   })
 }
 
 test "a scan tool reads the adapter's name, and the values of a car at rest" with scenarios {
   with_scan_tool(() => {
     connect_tool("tool")
-    expect answer_to("tool", "AT@1") == "Teaching Engine Computer"
-    expect answer_to("tool", "VTI") == "?"
-    expect ["0113", "011C", "0106", "0107", "0103"].map(line => answer_to("tool", line))
+    expect scan("tool", "AT@1") == "Teaching Engine Computer"
+    expect scan("tool", "VTI") == "?"
+    expect ["0113", "011C", "0106", "0107", "0103"].map(line => scan("tool", line))
       == ["41 13 01", "41 1C 01", "41 06 80", "41 07 80", "41 03 00 00"]
   })
 }
@@ -319,12 +320,12 @@ test "a scan tool reads the adapter's name, and the values of a car at rest" wit
 test "a scan tool keeps its settings through RESET, and can turn each one back" with scenarios {
   with_scan_tool(() => {
     connect_tool("tool")
-    for line in ["ATH1", "ATS0", "ATL1"] { _ = scan(line) }
+    for line in ["ATH1", "ATS0", "ATL1"] { _ = send("tool", "{line}\r") }
     run("pat", ["INSTRUCTOR {token}", "RESET"])
-    expect scan("010D") == "486B10410D0011\r\n\r\n>"
+    expect send("tool", "010D\r") == "486B10410D0011\r\n\r\n>"
 
-    for line in ["ATH0", "ATS1", "ATL0", "ATE1"] { _ = scan(line) }
-    expect scan("010D") == "010D\r41 0D 00\r\r>"
+    for line in ["ATH0", "ATS1", "ATL0", "ATE1"] { _ = send("tool", "{line}\r") }
+    expect scan("tool", "010D") == "010D\r41 0D 00"
   })
 }
 
@@ -332,14 +333,14 @@ test "resetting an adapter undoes its settings, and leaves nothing to repeat" wi
   (reset, reply) = each(("ATZ", "ELM327 v1.5"), ("ATWS", "ELM327 v1.5"), ("ATD", "OK"))
   with_scan_tool(() => {
     connect_tool("tool")
-    expect answer_to("tool", "ATH1") == "OK" and answer_to("tool", reset) == reply
-    expect scan("") == "\r?\r\r>"
-    expect scan("010D") == "010D\r41 0D 00\r\r>"
+    expect scan("tool", "ATH1") == "OK" and scan("tool", reset) == reply
+    expect scan("tool", "") == "\r?"
+    expect scan("tool", "010D") == "010D\r41 0D 00"
   })
 }
 
 test "a new connection has nothing for a blank line to repeat" with scenarios {
-  with_scan_tool(() => { expect scan("") == "\r?\r\r>" })
+  with_scan_tool(() => { expect scan("tool", "") == "\r?" })
 }
 
 test "four codes take two lines, each with its header and checksum" with scenarios {
@@ -348,8 +349,8 @@ test "four codes take two lines, each with its header and checksum" with scenari
     run("pat", ["INSTRUCTOR {token}"])
     for cylinder in 1..=4 { run("pat", ["PLANT misfire_{cylinder}"]) }
     run("pat", ["START", "WAIT 5"])
-    expect answer_to("tool", "ATH1") == "OK"
-    expect answer_to("tool", "07")
+    expect scan("tool", "ATH1") == "OK"
+    expect scan("tool", "07")
       == "48 6B 10 47 03 01 03 02 03 03 19\r48 6B 10 47 03 04 00 00 00 00 11"
   })
 }
@@ -359,12 +360,12 @@ test "a scan tool sees a confirmed code and its freeze frame, until it heals" wi
   with_scan_tool(["--confirm-trips", "1", "--heal-trips", "1"], () => {
     connect_tool("tool")
     run("pat", ["INSTRUCTOR {token}", "PLANT misfire_2", "START", "WAIT 5", "STOP"])
-    expect requests.map(line => answer_to("tool", line))
+    expect requests.map(line => scan("tool", line))
       == ["43 03 02 00 00 00 00", "41 01 81 23 20 20", "42 02 00 03 02", "42 0D 00 00"]
 
     run("pat", ["REPAIR misfire_2", "START", "WAIT 5", "STOP"])
     expect ask("pat", "CODES").starts_with("P0302 status=healed")
-    expect requests.map(line => answer_to("tool", line))
+    expect requests.map(line => scan("tool", line))
       == [no_codes, "41 01 00 23 20 20", "42 02 00 00 00", "NO DATA"]
   })
 }
@@ -372,14 +373,14 @@ test "a scan tool sees a confirmed code and its freeze frame, until it heals" wi
 test "a scan tool clears the same codes that a student sees" with scenarios {
   with_scan_tool(() => {
     run("pat", ["INSTRUCTOR {token}", "PLANT misfire_3", "START", "WAIT 5"])
-    expect scan("07") == "07\r47 03 03 00 00 00 00\r\r>"
+    expect scan("tool", "07") == "07\r47 03 03 00 00 00 00"
 
     // This isn't a scan tool, so it's cut off before it can clear anything.
     reply = write_bytes("tool", "hello\r04\r", 1s)
     expect reply.bytes() == "hello\r?\r" and reply.is_closed()
     expect ask("ann", "CODES").starts_with("P0303")
 
-    expect scan("04") == "04\r44\r\r>"
+    expect scan("tool", "04") == "04\r44"
     run("ann", ["CODES"])
     expect ask("pat", "FAULTS") == "misfire_3\nOK\n"
   })
@@ -388,7 +389,7 @@ test "a scan tool clears the same codes that a student sees" with scenarios {
 test "a garbled line from a scan tool closes the connection, and clears nothing" with scenarios {
   with_scan_tool(() => {
     // The garbled line mustn't be taken for this request, or repeat it.
-    expect scan("04") == "04\r44\r\r>"
+    expect scan("tool", "04") == "04\r44"
     run("pat", ["INSTRUCTOR {token}", "PLANT misfire_3", "START", "WAIT 5"])
 
     // In the second, a student has gone back to change 04 to 03.
@@ -404,16 +405,16 @@ test "a scan tool that probes for a prompt gets one, and repeats nothing" with s
   (request, reply) = each(("010D", "41 0D 00"), ("04", "44"))
   with_scan_tool(() => {
     connect_tool("tool")
-    expect answer_to("tool", request) == reply
-    for line in ["\u{7f}\u{7f}", ""] { expect answer_to("tool", line) == "?" }
-    expect answer_to("tool", "010D") == "41 0D 00"
+    expect scan("tool", request) == reply
+    for line in ["\u{7f}\u{7f}", ""] { expect scan("tool", line) == "?" }
+    expect scan("tool", "010D") == "41 0D 00"
   })
 }
 
 // Whether sending these bytes on the connection clears a code, with its misfire still planted.
 fn clears_codes(connection: Str, bytes: [u8]) -> Bool {
   run("pat", ["WAIT 5"])
-  _ = write_bytes(connection, bytes, 1s)
+  _ = send(connection, bytes)
   ask("pat", "CODES") == "OK\n"
 }
 
@@ -446,11 +447,12 @@ test "on either port, a stray byte in a command stops it from running, unless it
 
 // ## Buses
 
-const the_code = "43 01 71 00 00 00 00"
+const leak_code = "43 01 71 00 00 00 00"
 const no_connection = "UNABLE TO CONNECT"
 
-// Returns the one line that a tool without echo is told, and expects a prompt after it.
-fn answer_to(tool: Str, line: Str) -> Text {
+// Sends a line from a scan tool, and returns the reply, with any echo. It expects a prompt after
+// it.
+fn scan(tool: Str, line: Str) -> Text {
   reply = write_bytes(tool, "{line}\r", 1s)
   expect not reply.is_closed()
   reply.bytes().utf8_lossy().strip_suffix("\r\r>") else panic("there's no prompt")
@@ -458,7 +460,7 @@ fn answer_to(tool: Str, line: Str) -> Text {
 
 fn connect_tool(tool: Str, bay: Int = 1) {
   connect_to(tool, net.Port.of(35000 + bay - 1) else panic("there's no such bay"))
-  expect answer_to(tool, "ATE0") == "ATE0\rOK"
+  expect scan(tool, "ATE0") == "ATE0\rOK"
 }
 
 fn with_confirmed_leak(scenario: concurrent fn()) {
@@ -474,41 +476,41 @@ fn is_leak_confirmed() -> Bool { ask("ann", "CODES").starts_with("P0171 status=c
 
 test "a tool that's set to CAN can't read or clear the codes" with scenarios {
   with_confirmed_leak(() => {
-    expect answer_to("tool", "ATSP6") == "OK"
-    for line in ["0100", "03", "", "0902", "04"] { expect answer_to("tool", line) == no_connection }
-    expect answer_to("tool", "ATDPN") == "6" and answer_to("tool", "ATDP") == "PROTOCOL 6"
+    expect scan("tool", "ATSP6") == "OK"
+    for line in ["0100", "03", "", "0902", "04"] { expect scan("tool", line) == no_connection }
+    expect scan("tool", "ATDPN") == "6" and scan("tool", "ATDP") == "PROTOCOL 6"
     expect is_leak_confirmed()
-    expect answer_to("tool", "ATSP0") == "OK" and answer_to("tool", "03") == the_code
+    expect scan("tool", "ATSP0") == "OK" and scan("tool", "03") == leak_code
   })
 }
 
 test "going back to automatic reaches the car again" with scenarios {
   with_confirmed_leak(() => {
     for line in ["ATSP00", "ATSPA6", "at tp 6a", "ATSPAA", "ATTP0"] {
-      expect answer_to("tool", "ATSP6") == "OK" and answer_to("tool", line) == "OK"
-      expect answer_to("tool", "ATDPN") == "A3" and answer_to("tool", "03") == the_code
+      expect scan("tool", "ATSP6") == "OK" and scan("tool", line) == "OK"
+      expect scan("tool", "ATDPN") == "A3" and scan("tool", "03") == leak_code
     }
   })
 }
 
 test "bus 3 is this car's, and an A alone is another bus" with scenarios {
   with_confirmed_leak(() => {
-    expect answer_to("tool", "ATTP3") == "OK" and answer_to("tool", "ATDPN") == "3"
-    expect answer_to("tool", "ATDP") == "ISO 9141-2" and answer_to("tool", "03") == the_code
-    expect answer_to("tool", "ATSPA") == "OK" and answer_to("tool", "ATDPN") == "A"
-    expect answer_to("tool", "03") == no_connection
+    expect scan("tool", "ATTP3") == "OK" and scan("tool", "ATDPN") == "3"
+    expect scan("tool", "ATDP") == "ISO 9141-2" and scan("tool", "03") == leak_code
+    expect scan("tool", "ATSPA") == "OK" and scan("tool", "ATDPN") == "A"
+    expect scan("tool", "03") == no_connection
   })
 }
 
 test "on another bus, lines that aren't requests are treated as usual" with scenarios {
   with_confirmed_leak(() => {
-    expect answer_to("tool", "ATTP5") == "OK"
+    expect scan("tool", "ATTP5") == "OK"
     for line in ["ATSP", "ATSPD", "ATSP36", "ATSPA66", "3", "STI", "\u{7f}"] {
-      expect answer_to("tool", line) == "?"
+      expect scan("tool", line) == "?"
     }
 
-    for line in ["ATPC", "ATH1", "ATST32"] { expect answer_to("tool", line) == "OK" }
-    expect answer_to("tool", "ATDPN") == "5" and answer_to("tool", "ATRV") == "12.6V"
+    for line in ["ATPC", "ATH1", "ATST32"] { expect scan("tool", line) == "OK" }
+    expect scan("tool", "ATDPN") == "5" and scan("tool", "ATRV") == "12.6V"
     reply = write_bytes("tool", "04?\r", 1s)
     expect reply.bytes() == "?\r" and reply.is_closed()
     expect is_leak_confirmed()
@@ -518,10 +520,10 @@ test "on another bus, lines that aren't requests are treated as usual" with scen
 test "a tool's bus is its own, and a reset puts it back to automatic" with scenarios {
   with_confirmed_leak(() => {
     connect_tool("second")
-    expect answer_to("tool", "ATSP6") == "OK"
-    expect answer_to("second", "03") == the_code and answer_to("tool", "03") == no_connection
-    expect answer_to("tool", "ATZ") == "ELM327 v1.5" and answer_to("tool", "ATE0") == "ATE0\rOK"
-    expect answer_to("tool", "03") == the_code
+    expect scan("tool", "ATSP6") == "OK"
+    expect scan("second", "03") == leak_code and scan("tool", "03") == no_connection
+    expect scan("tool", "ATZ") == "ELM327 v1.5" and scan("tool", "ATE0") == "ATE0\rOK"
+    expect scan("tool", "03") == leak_code
   })
 }
 
@@ -540,13 +542,13 @@ fn bus_chosen_by(argument: Str) -> Text? {
 
 fn expect_bus(tool: Str, bus: Str) {
   (description, codes) = match bus {
-    "A3" => ("AUTO, ISO 9141-2", the_code)
-    "3" => ("ISO 9141-2", the_code)
+    "A3" => ("AUTO, ISO 9141-2", leak_code)
+    "3" => ("ISO 9141-2", leak_code)
     else => ("PROTOCOL {bus}", no_connection)
   }
 
-  expect answer_to(tool, "ATDPN") == bus and answer_to(tool, "ATDP") == description
-  expect answer_to(tool, "03") == codes
+  expect scan(tool, "ATDPN") == bus and scan(tool, "ATDP") == description
+  expect scan(tool, "03") == codes
 }
 
 test "whatever follows ATSP or ATTP, only automatic and this car's bus are answered"
@@ -561,9 +563,9 @@ test "whatever follows ATSP or ATTP, only automatic and this car's bus are answe
   (command, before) = each(("ATSP", "5"), ("ATTP", "3"))
   with_confirmed_leak(() => {
     for argument in arguments {
-      expect answer_to("tool", "{command}{before}") == "OK"
+      expect scan("tool", "{command}{before}") == "OK"
       chosen = bus_chosen_by(argument)
-      expect answer_to("tool", "{command}{argument}") == if chosen is none { "?" } else { "OK" }
+      expect scan("tool", "{command}{argument}") == if chosen is none { "?" } else { "OK" }
       expect_bus("tool", chosen else before)
     }
   })
@@ -589,11 +591,11 @@ fn student_view() -> List<Text> { ["LIVE", "TESTS", "CODES"].map(line => ask("an
 // A tool that reaches the car is told just what one that never chose a bus is told.
 fn expect_answer(tool: Str, bus: Str, request: Str) {
   if bus is "A3" | "3" {
-    expect answer_to(tool, request) == answer_to("tool", request)
+    expect scan(tool, request) == scan("tool", request)
   } else {
     before = student_view()
-    expect answer_to(tool, request) == no_connection
-    expect answer_to(tool, "") == if request == "04" { "?" } else { no_connection }
+    expect scan(tool, request) == no_connection
+    expect scan(tool, "") == if request == "04" { "?" } else { no_connection }
     expect student_view() == before
   }
 }
@@ -607,11 +609,11 @@ test "each tool reaches the car or not by its own setting alone" (steps: ToolSte
       match step {
         :choose(number) => {
           argument = number.hex(1).upper_ascii()
-          _ = answer_to(tool.name, "ATSP{argument}")
+          _ = scan(tool.name, "ATSP{argument}")
           if bus_chosen_by(argument) is some(next) { bus = next }
         }
         :reset(reset) => {
-          for line in [reset.name, "ATE0"] { _ = answer_to(tool.name, line) }
+          for line in [reset.name, "ATE0"] { _ = scan(tool.name, line) }
           bus = "A3"
         }
         :reconnect => {
@@ -623,11 +625,9 @@ test "each tool reaches the car or not by its own setting alone" (steps: ToolSte
         :clear_codes => expect_answer(tool.name, bus, "04")
       }
 
-      for any_tool in Tool.all {
-        expect answer_to(any_tool.name, "ATDPN") == chosen[Int(any_tool)]
-      }
+      for any_tool in Tool.all { expect scan(any_tool.name, "ATDPN") == chosen[Int(any_tool)] }
 
-      expect answer_to("tool", "010D") == "41 0D 00"
+      expect scan("tool", "010D") == "41 0D 00"
     }
   })
 }
@@ -638,11 +638,11 @@ test "tools on different buses can ask at the same time" with scenarios {
     for i in 0..4 { connect_tool("tool-{i}") }
     replies = simulate(only: [], () => tasks.map_index(4, i => {
       (setting, request) = sessions[i]
-      _ = answer_to("tool-{i}", setting)
-      answer_to("tool-{i}", request)
+      _ = scan("tool-{i}", setting)
+      scan("tool-{i}", request)
     }))
 
-    expect replies == [no_connection, the_code, no_connection, the_code]
+    expect replies == [no_connection, leak_code, no_connection, leak_code]
     expect is_leak_confirmed()
   })
 }
@@ -652,7 +652,7 @@ test "tools on different buses can ask at the same time" with scenarios {
 const no_bay = "ERR no_bay: this connection isn't in a bay; send BAY and a number\n"
 const usage = "ERR usage: the arguments are wrong; send HELP\n"
 const forbidden = "ERR forbidden: only the instructor may do that\n"
-const the_drive: [Str] = ["START", "WAIT 180", "STOP", "START", "WAIT 30", "STOP"]
+const two_idle_trips: [Str] = ["START", "WAIT 180", "STOP", "START", "WAIT 30", "STOP"]
 
 const no_codes = "43 00 00 00 00 00 00"
 
@@ -726,15 +726,15 @@ test "one team's CLEAR and WAIT don't spoil another's drive" with scenarios {
   with_three_bays(() => {
     run("pat", ["PLANT air_leak 1 2"])
     for (student, bay) in [("ann", 1), ("bob", 2), ("cy", 3)] { run(student, ["BAY {bay}"]) }
-    for line in the_drive {
+    for line in two_idle_trips {
       run("ann", [line])
       run("bob", ["CLEAR", "WAIT 7"])
-      expect answer_to("tool-2", "04") == "44"
+      expect scan("tool-2", "04") == "44"
     }
 
     expect is_leak_confirmed() and ask("ann", "CODES").contains("\n  first_seen time=144.9s ")
-    expect answer_to("tool-1", "03") == the_code
-    expect answer_to("tool-2", "03") == no_codes and answer_to("tool-3", "03") == no_codes
+    expect scan("tool-1", "03") == leak_code
+    expect scan("tool-2", "03") == no_codes and scan("tool-3", "03") == no_codes
     expect ask("bob", "LIVE").starts_with("time=42.0s ") and has_new_car("cy")
   })
 }
@@ -744,8 +744,8 @@ test "a scan tool stays with its port's bay when its adapter is reset" with scen
     for bay in 1..=3 { run("ann", ["BAY {bay}", "START", "DRIVE {bay}", "WAIT 1"]) }
     for bay in 1..=3 {
       for reset in Reset.all {
-        for line in [reset.name, "ATE0"] { _ = answer_to("tool-{bay}", line) }
-        expect answer_to("tool-{bay}", "010D") == "41 0D 0{bay}"
+        for line in [reset.name, "ATE0"] { _ = scan("tool-{bay}", line) }
+        expect scan("tool-{bay}", "010D") == "41 0D 0{bay}"
       }
     }
   })
@@ -790,13 +790,13 @@ test "RESET replaces one bay's moving car, and keeps its clients and the numbers
     run("pat", ["PLANT air_leak all"])
     for (student, bay) in [("ann", 1), ("bob", 2)] {
       run(student, ["BAY {bay}"])
-      run(student, the_drive)
+      run(student, two_idle_trips)
       run(student, ["ANSWER air_leak", "START", "DRIVE 50", "WAIT 10"])
     }
 
-    expect answer_to("tool-2", "03") == the_code
+    expect scan("tool-2", "03") == leak_code
     run("pat", each(["RESET 2"][..], ["BAY 2", "RESET"][..]))
-    expect has_new_car("bob") and answer_to("tool-2", "03") == no_codes
+    expect has_new_car("bob") and scan("tool-2", "03") == no_codes
     expect ask("ann", "LIVE").contains(" speed=50km/h ") and is_leak_confirmed()
     expect bay_line(1) == "bay=1 faults=air_leak codes=P0171 answer=air_leak mark=right"
     expect bay_line(2) == "bay=2 faults=none codes=none"
@@ -1007,7 +1007,7 @@ fn take_bay_step(bay: OneOfThree, step: BayStep, edit model: BayModel) {
     :drive_off => for line in ["START", "DRIVE 50", "WAIT 6"] { _ = ask(team, line) }
     :cut_pump => for line in ["ACTUATE fuel_pump", "WAIT 4"] { _ = ask(team, line) }
     :clear => run(team, ["CLEAR"])
-    :clear_by_tool => expect answer_to("tool-{bay}", "04") == "44"
+    :clear_by_tool => expect scan("tool-{bay}", "04") == "44"
     :answer(guess) => {
       expect hand_in(team, guess) == if model.answer.is_empty() { "OK\n" } else { answered }
       mark = if in_order(guess) == in_order(model.planted) { "right" } else { "wrong" }
@@ -1037,7 +1037,7 @@ fn take_bay_step(bay: OneOfThree, step: BayStep, edit model: BayModel) {
 
 fn team_view(bay: Int) -> List<Text> {
   ["BAY", "LIVE", "TESTS", "CODES", "HISTORY"].map(line => ask("team-{bay}", line))
-    + ["0101", "010C", "03", "07"].map(line => answer_to("tool-{bay}", line))
+    + ["0101", "010C", "03", "07"].map(line => scan("tool-{bay}", line))
 }
 
 fn view_of(bay: Int) -> List<Text> { team_view(bay) + [bay_line(bay)] }
@@ -1097,8 +1097,8 @@ test "teams that work at the same time each get their own result" with scenarios
     _ = simulate(only: [], () => tasks.map([1, 2, 3], bay => {
       team = "team-{bay}"
       run(team, ["BAY {bay}"])
-      run(team, the_drive)
-      if bay == 3 { expect answer_to("tool-3", "04") == "44" }
+      run(team, two_idle_trips)
+      if bay == 3 { expect scan("tool-3", "04") == "44" }
       run(team, ["ANSWER air_leak"])
     }))
 
@@ -1197,7 +1197,7 @@ test "each clearing by a scan tool that reaches the car is listed, and a stall i
   with_three_bays(() => {
     run("ann", ["BAY 3", "START", "ACTUATE fuel_pump", "WAIT 5", "CLEAR"])
     expect ask("ann", "LIVE").contains(" rpm=0 ")
-    expect ["03", "04", "", "04", "ATSP6", "04"].map(line => answer_to("tool-3", line))
+    expect ["03", "04", "", "04", "ATSP6", "04"].map(line => scan("tool-3", line))
       == [no_codes, "44", "?", "44", "OK", no_connection]
     expect history_of("ann") == [
       "time=0.0s START",
@@ -1209,7 +1209,7 @@ test "each clearing by a scan tool that reaches the car is listed, and a stall i
     ]
 
     // The last digit of 041 is a count of messages, but 0400 is no request that the car knows.
-    for line in ["0400", "0104", "07", "020200", "4", "041"] { _ = answer_to("tool-1", line) }
+    for line in ["0400", "0104", "07", "020200", "4", "041"] { _ = scan("tool-1", line) }
     run("ann", ["BAY 1"])
     expect history_of("ann") == ["time=0.0s CLEAR by=scan_tool"]
   })
@@ -1372,7 +1372,7 @@ test "the history is every accepted command, with the time that LIVE showed befo
         }
         :reopen(who) => if ask(who.name, "reopen all") == "OK\n" { lines.push("{time} REOPEN") }
         :clear_by_tool => {
-          expect answer_to("tool-2", "04") == "44"
+          expect scan("tool-2", "04") == "44"
           lines.push("{time} CLEAR by=scan_tool")
         }
         :reset => {
@@ -1395,7 +1395,7 @@ test "commands that are sent at once are listed in an order that gives the same 
     run("pat", ["PLANT misfire_1 all"])
     for command in commands { run(command, ["BAY 1"]) }
     run("ann", ["BAY 1", "START"])
-    accepted = simulate(only: [], () => tasks.map(commands, command => carry_out(command, 1)))
+    accepted = simulate(only: [], () => tasks.map(commands, command => send_listed(command, 1)))
 
     (history, view) = (history_of("ann"), student_view())
     listed = history.map(line => copy (line.cut(' ').1 else panic("a line has no command")))
@@ -1405,7 +1405,7 @@ test "commands that are sent at once are listed in an order that gives the same 
 
     for command in listed {
       run(command, ["BAY 2"])
-      expect carry_out(command, 2)
+      expect send_listed(command, 2)
     }
 
     run("ann", ["BAY 2"])
@@ -1414,8 +1414,8 @@ test "commands that are sent at once are listed in an order that gives the same 
 }
 
 // Sends a listed command from a connection that's named for it, and returns whether it's accepted.
-fn carry_out(command: Str, bay: Int) -> Bool {
-  if command == "CLEAR by=scan_tool" { return answer_to("tool-{bay}", "04") == "44" }
+fn send_listed(command: Str, bay: Int) -> Bool {
+  if command == "CLEAR by=scan_tool" { return scan("tool-{bay}", "04") == "44" }
   ask(command, command) == "OK\n"
 }
 
@@ -1424,13 +1424,13 @@ fn carry_out(command: Str, bay: Int) -> Bool {
 test "a blank line doesn't repeat a request to clear" with scenarios {
   with_three_bays(() => {
     run("pat", ["PLANT misfire_1 1"])
-    expect answer_to("tool-1", "04") == "44"
+    expect scan("tool-1", "04") == "44"
     run("ann", ["BAY 1", "START", "WAIT 30", "STOP", "START", "WAIT 30", "STOP"])
-    for line in ["", "   "] { expect answer_to("tool-1", line) == "?" }
-    for line in ["03", ""] { expect answer_to("tool-1", line) == "43 03 01 00 00 00 00" }
-    expect answer_to("tool-1", "041") == "44" and answer_to("tool-1", "") == "?"
+    for line in ["", "   "] { expect scan("tool-1", line) == "?" }
+    for line in ["03", ""] { expect scan("tool-1", line) == "43 03 01 00 00 00 00" }
+    expect scan("tool-1", "041") == "44" and scan("tool-1", "") == "?"
     expect history_of("ann").count(line => line.ends_with(" CLEAR by=scan_tool")) == 2
-    expect ["ATSP6", "04", ""].map(line => answer_to("tool-1", line)) == ["OK", no_connection, "?"]
+    expect ["ATSP6", "04", ""].map(line => scan("tool-1", line)) == ["OK", no_connection, "?"]
   })
 }
 
@@ -1470,13 +1470,13 @@ test "only a line that asks to clear does, and a blank line repeats anything els
 
       match line {
         :clearing(index) => {
-          expect answer_to("tool-1", clearing_lines[index])
+          expect scan("tool-1", clearing_lines[index])
             == if is_on_car { "44" } else { no_connection }
           after_blank = "?"
         }
-        :blank(index) => expect answer_to("tool-1", blank_lines[index]) == after_blank
+        :blank(index) => expect scan("tool-1", blank_lines[index]) == after_blank
         :other(index) => {
-          after_blank = answer_to("tool-1", other_lines[index])
+          after_blank = scan("tool-1", other_lines[index])
           if other_lines[index].starts_with("ATSP") { is_on_car = other_lines[index] == "ATSP0" }
         }
       }
@@ -1497,15 +1497,15 @@ test "a line that only begins like a setting gets a question mark" with scenario
       "AT START", "AT STOP", "ATATSP6", "ATSTATUS", "ATSHOW", "ATALL", "ATM10", "ATPCX", "ATCAFE",
       "ATST", "ATST123", "ATAT3", "ATSH7E", "ATAT1\nATSP6",
     ] {
-      expect answer_to("tool-1", line) == "?"
+      expect scan("tool-1", line) == "?"
     }
 
-    expect answer_to("tool-1", "ATDPN") == "A3"
+    expect scan("tool-1", "ATDPN") == "A3"
     for line in [
       "ATST32", "at st a", "ATSH7E0", "AT SH 68 6A F1", "ATSH18DA10F1", "ATAT2", "ATM0", "ATCAF1",
       "ATPC", "ATAL",
     ] {
-      expect answer_to("tool-1", line) == "OK"
+      expect scan("tool-1", line) == "OK"
     }
   })
 }
@@ -1553,11 +1553,11 @@ test "near any setting, just the listed forms get OK, and no other line changes 
     with scenarios {
   form = each(idle_settings + other_settings)
   with_confirmed_leak(() => {
-    expect answer_to("tool", "ATSP3") == "OK"
+    expect scan("tool", "ATSP3") == "OK"
     for setting in near_misses(form).filter(setting => not other_settings.has(setting)) {
       expected = if idle_settings.any(idle => has_form(setting, idle)) { "OK" } else { "?" }
-      expect answer_to("tool", "AT{setting}") == expected
-      expect answer_to("tool", "at {setting.lower_ascii()} ") == expected
+      expect scan("tool", "AT{setting}") == expected
+      expect scan("tool", "at {setting.lower_ascii()} ") == expected
     }
 
     expect_bus("tool", "3")
@@ -1595,7 +1595,7 @@ test "a shutdown doesn't wait for a tool in each of 40 bays" with scenarios {
   start_server(["--bays", "40", "--scan-tools", "127.0.0.1:35000"], _ => {
     for bay in 1..=40 {
       connect_tool("tool-{bay}", bay)
-      expect answer_to("tool-{bay}", "03") == no_codes
+      expect scan("tool-{bay}", "03") == no_codes
     }
 
     expect_quick_exit()
@@ -1612,8 +1612,6 @@ type Blanks = List<Blank> where it.size <= 8
 
 fn Port.blanks(self, blanks: Blanks) -> List<u8> { blanks.map(blank => @ignored.bytes[blank]) }
 
-fn send(bytes: [u8]) -> List<u8> { copy write_bytes("client", bytes, 1s).bytes() }
-
 test "on either port, no ignored bytes hold up a shutdown, whenever they arrive" (
   with_line: Blanks,
   later: Blanks,
@@ -1621,8 +1619,9 @@ test "on either port, no ignored bytes hold up a shutdown, whenever they arrive"
   port = each(Port.all)
   with_scan_tool(() => {
     connect_to("client", port.number)
-    expect not send(concat([port.request, port.line_end, port.blanks(with_line)])).is_empty()
-    for blank in port.blanks(later) { expect send([blank]).is_empty() }
+    expect not send("client", concat([port.request, port.line_end, port.blanks(with_line)]))
+      .is_empty()
+    for blank in port.blanks(later) { expect send("client", [blank]).is_empty() }
     expect_quick_exit()
   })
 }
@@ -1633,13 +1632,13 @@ test "on either port, a shutdown waits for a request that has begun" (blanks: Bl
   with_scan_tool(() => {
     connect_to("client", port.number)
     line = concat([port.blanks(blanks), port.request, port.line_end])
-    answer = send(line)
-    expect not answer.is_empty() and send(line[..blanks.size + 1]).is_empty()
+    answer = send("client", line)
+    expect not answer.is_empty() and send("client", line[..blanks.size + 1]).is_empty()
     _ = tasks.all(
       () => send_sigterm(),
       () => {
         wait(1s)
-        expect send(line[blanks.size + 1..]) == answer
+        expect send("client", line[blanks.size + 1..]) == answer
       },
     )
   })
@@ -1661,7 +1660,7 @@ test "on either port, an hour of silence after a blank closes the connection" wi
   port = each(Port.all)
   with_scan_tool(() => {
     connect_to("client", port.number)
-    _ = send("{port.request}{port.line_end} ")
+    _ = send("client", "{port.request}{port.line_end} ")
     wait(59m, jumps: 10)
     expect not write_bytes("client", "", 1s).is_closed()
     wait(2m, jumps: 10)
@@ -1670,7 +1669,7 @@ test "on either port, an hour of silence after a blank closes the connection" wi
 }
 
 test "a scan tool's echo keeps the spaces that began its line" with scenarios {
-  with_scan_tool(() => { expect scan("\n \t 01 0d") == "  01 0d\r41 0D 00\r\r>" })
+  with_scan_tool(() => { expect scan("tool", "\n \t 01 0d") == "  01 0d\r41 0D 00" })
 }
 
 // ## README.md
