@@ -102,7 +102,7 @@ fn serve_scan_tools(address: net.Address, port: net.Port, bay: BayNumber, bay_co
 }
 
 // The exit code is 2 for a bad option or setting, and 1 for any other failure.
-fn main() {
+pub fn main() {
   options = cli.read<Options>("engine-computer")
   ports = if options.scan_tools is some(first) { scan_ports(first.port, options.bays) } else { [] }
   tokens = instructor.read_tokens()

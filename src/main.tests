@@ -6,41 +6,11 @@ import tasks
 import server/scenarios { checkpoint, connect_to, send_sigterm, wait, write_bytes }
 import ./actuators { Actuator }
 import ./engine { Fault }
-
-const token = "an-Instructors-token"
-
-// Every test starts the server here. It may exit at once, so `scenario` is given the moment before
-// it started, to see what it has done since.
-fn start_server(
-  flags: [Str] = [],
-  instructors: Str = "pat:{token}",
-  scenario: fn(scenarios.Checkpoint),
-) {
-  setting = "INSTRUCTORS={instructors}"
-  settings: List<Str> = [setting, "--listen", "127.0.0.1:8090"]
-  scenarios.run(main, autostart: false, settings: settings + flags, () => {
-    since = checkpoint()
-    scenarios.start([])
-    scenario(since)
-  })
-}
-
-// Time is stepped, so that the readings are exact.
-fn with_server(flags: [Str] = [], scenario: fn()) {
-  start_server(["--stepped"] + flags, _ => scenario())
-}
-
-// Sends bytes on the named connection, which stays open, and returns all that comes back.
-fn send(connection: Str, bytes: [u8]) -> Text {
-  write_bytes(connection, bytes, 1s).bytes().utf8_lossy()
-}
-
-// Sends a line to the text port, and returns the reply.
-fn ask(connection: Str, line: Str) -> Text { send(connection, "{line}\n") }
-
-// Sends commands that all have to be accepted.
-fn run(connection: Str, lines: [Str]) {
-  for line in lines { expect ask(connection, line) == "OK\n" }
+import ./scenes/helpers {
+  answered, ask, bay_line, connect_tool, forbidden, Guess, hand_in, has_new_car, history_of,
+  in_order, is_leak_confirmed, leak_code, no_bay, no_codes, no_connection, AdapterReset, run, scan,
+  send, start_server, student_view, token, two_idle_trips, usage, with_confirmed_leak,
+  with_scan_tool, with_server, with_three_bays,
 }
 
 test "one student drives, and another sees it" with scenarios {
@@ -282,13 +252,6 @@ test "if one student drives off as another cuts the fuel pump, one of them is re
 
 // ## Scan tools
 
-fn with_scan_tool(flags: [Str] = [], scenario: concurrent fn()) {
-  with_server(["--scan-tools", "127.0.0.1:35000"] + flags, () => {
-    connect_to("tool", 35000)
-    scenario()
-  })
-}
-
 test "a scan tool sets up its adapter, and reads the car that a student drives" with scenarios {
   with_scan_tool(() => {
     expect scan("tool", "ATZ") == "ATZ\rELM327 v1.5"
@@ -447,33 +410,6 @@ test "on either port, a stray byte in a command stops it from running, unless it
 
 // ## Buses
 
-const leak_code = "43 01 71 00 00 00 00"
-const no_connection = "UNABLE TO CONNECT"
-
-// Sends a line from a scan tool, and returns the reply, with any echo. It expects a prompt after
-// it.
-fn scan(tool: Str, line: Str) -> Text {
-  reply = write_bytes(tool, "{line}\r", 1s)
-  expect not reply.is_closed()
-  reply.bytes().utf8_lossy().strip_suffix("\r\r>") else panic("there's no prompt")
-}
-
-fn connect_tool(tool: Str, bay: Int = 1) {
-  connect_to(tool, net.Port.of(35000 + bay - 1) else panic("there's no such bay"))
-  expect scan(tool, "ATE0") == "ATE0\rOK"
-}
-
-fn with_confirmed_leak(scenario: concurrent fn()) {
-  with_scan_tool(() => {
-    run("pat", ["INSTRUCTOR {token}", "PLANT air_leak"])
-    run("ann", ["START", "WAIT 180", "STOP", "START", "WAIT 30", "STOP"])
-    connect_tool("tool")
-    scenario()
-  })
-}
-
-fn is_leak_confirmed() -> Bool { ask("ann", "CODES").starts_with("P0171 status=confirmed ") }
-
 test "a tool that's set to CAN can't read or clear the codes" with scenarios {
   with_confirmed_leak(() => {
     expect scan("tool", "ATSP6") == "OK"
@@ -573,20 +509,17 @@ test "whatever follows ATSP or ATTP, only automatic and this car's bus are answe
 
 type Tool = red | blue
 type Digit = Int where 0 <= it <= 13  // For ATSP0 to ATSPD.
-type Reset = atz | atws | atd
 type Request = List<u8> where 1 <= it.size <= 4
 
 type ToolStep =
   | choose(Digit)
-  | reset(Reset)
+  | reset(AdapterReset)
   | reconnect
   | request(Request)
   | read_codes
   | clear_codes
 
 type ToolSteps = List<(Tool, ToolStep)> where it.size <= 16
-
-fn student_view() -> List<Text> { ["LIVE", "TESTS", "CODES"].map(line => ask("ann", line)) }
 
 // A tool that reaches the car is told just what one that never chose a bus is told.
 fn expect_answer(tool: Str, bus: Str, request: Str) {
@@ -648,31 +581,6 @@ test "tools on different buses can ask at the same time" with scenarios {
 }
 
 // ## Bays
-
-const no_bay = "ERR no_bay: this connection isn't in a bay; send BAY and a number\n"
-const usage = "ERR usage: the arguments are wrong; send HELP\n"
-const forbidden = "ERR forbidden: only the instructor may do that\n"
-const two_idle_trips: [Str] = ["START", "WAIT 180", "STOP", "START", "WAIT 30", "STOP"]
-
-const no_codes = "43 00 00 00 00 00 00"
-
-// The instructor, pat, has signed in, and nobody is in a bay. Bay 1's scan tool is tool-1, and so
-// on.
-fn with_three_bays(flags: [Str] = [], scenario: concurrent fn()) {
-  with_server(["--bays", "3", "--scan-tools", "127.0.0.1:35000"] + flags, () => {
-    run("pat", ["INSTRUCTOR {token}"])
-    for bay in 1..=3 { connect_tool("tool-{bay}", bay) }
-    scenario()
-  })
-}
-
-fn has_new_car(student: Str) -> Bool {
-  live = ask(student, "LIVE")
-  live.starts_with("time=0.0s speed=0km/h rpm=0 load=0% coolant=20.0C ")
-    and live.ends_with(" lamp=off actuator=none\nOK\n")
-}
-
-fn bay_line(bay: Int) -> Text { ask("pat", "BAYS").lines()[bay - 1] }
 
 test "with several bays, a connection begins in none" with scenarios {
   with_three_bays(() => {
@@ -743,7 +651,7 @@ test "a scan tool stays with its port's bay when its adapter is reset" with scen
   with_three_bays(() => {
     for bay in 1..=3 { run("ann", ["BAY {bay}", "START", "DRIVE {bay}", "WAIT 1"]) }
     for bay in 1..=3 {
-      for reset in Reset.all {
+      for reset in AdapterReset.all {
         for line in [reset.name, "ATE0"] { _ = scan("tool-{bay}", line) }
         expect scan("tool-{bay}", "010D") == "41 0D 0{bay}"
       }
@@ -835,8 +743,6 @@ test "BAYS lists each bay's faults, and its pending and confirmed codes in order
 }
 
 // ## Handing in
-
-const answered = "ERR answered: this bay has already handed in its answer\n"
 
 test "an answer is marked by the planted faults, whatever the codes say" with scenarios {
   with_three_bays(() => {
@@ -971,7 +877,6 @@ test "no reply to a student depends on the mark, or on whether an answer names a
 }
 
 type OneOfThree = Int where 1 <= it <= 3
-type Guess = List<Fault> where it.size <= 2
 
 type BayStep =
   | take_trip
@@ -989,16 +894,6 @@ type BaySteps = List<(OneOfThree, BayStep)> where it.size <= 12
 
 // What BAYS should say of a bay, apart from its codes.
 type BayModel { planted: List<Fault> = [], answer: Text = "" }
-
-fn in_order(faults: [Fault]) -> Text {
-  if faults.is_empty() { return "none" }
-  Fault.all.filter(fault => faults.has(fault)).map(fault => fault.name).join(",")
-}
-
-fn hand_in(connection: Str, guess: Guess) -> Text {
-  words = if guess.is_empty() { "none" } else { guess.map(fault => fault.name).join(" ") }
-  ask(connection, "ANSWER {words}")
-}
 
 fn take_bay_step(bay: OneOfThree, step: BayStep, edit model: BayModel) {
   team = "team-{bay}"
@@ -1138,12 +1033,6 @@ test "an answer that races with REOPEN is refused, or else is the one that's kep
 }
 
 // ## History
-
-// The lines before the OK.
-fn history_of(connection: Str) -> List<Text> {
-  lines = ask(connection, "HISTORY").strip_suffix("OK\n") else panic("HISTORY was refused")
-  lines.lines().map(line => copy line)
-}
 
 test "HISTORY needs a bay and no arguments, and lists nothing that only reads" with scenarios {
   with_three_bays(() => {
