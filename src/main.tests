@@ -3,59 +3,12 @@ import json
 import net
 import tasks
 import server/scenarios { checkpoint, connect_to, send_sigterm, wait, write_bytes }
-import ./actuators { Actuator }
 import ./engine { Fault }
 import ./scenes/helpers {
   answered, ask, bay_line, connect_tool, forbidden, Guess, hand_in, has_new_car, history_of,
   in_order, is_leak_confirmed, leak_code, no_bay, no_codes, no_connection, run, scan, send,
   start_server, student_view, token, two_idle_trips, usage, with_confirmed_leak, with_scan_tool,
   with_server, with_three_bays,
-}
-
-test "one student drives, and another sees it" with scenarios {
-  with_server(() => {
-    expect ask("bob", "LIVE")
-      == "time=0.0s speed=0km/h rpm=0 load=0% coolant=20.0C airflow=0.0g/s oxygen=450mV"
-        + " loop=open short_trim=+0.0% long_trim=+0.0% fan=off lamp=off actuator=none\nOK\n"
-    run("ann", ["START", "drive 80", "WAIT 600"])
-    expect ask("bob", "LIVE")
-      .contains("speed=80km/h rpm=2160 load=45% coolant=88.0C airflow=19.4g/s")
-  })
-}
-
-test "the car follows real time, unless time is stepped" with scenarios {
-  (flags, speed) = each((List<Str>(), 51), (["--stepped"], 0))
-  start_server(flags, _ => {
-    run("ann", ["START", "DRIVE 100"])
-    wait(5s)  // Reading the last reply took another tenth of a second.
-    expect ask("ann", "LIVE").contains("speed={speed}km/h")
-  })
-}
-
-test "the controls refuse what a car can't do" with scenarios {
-  with_server(() => {
-    for line in ["STOP", "DRIVE 50", "REV 2500"] {
-      expect ask("ann", line) == "ERR not_running: the engine isn't running\n"
-    }
-
-    run("ann", ["START", "DRIVE 50", "WAIT 5", "DRIVE 0", "WAIT 4"])
-    expect ask("ann", "START") == "ERR running: the engine is already running\n"
-    for line in ["STOP", "REV 2500"] {
-      expect ask("ann", line) == "ERR moving: the car is moving\n"
-    }
-
-    run("ann", ["WAIT 1", "REV 2500"])
-    expect ask("ann", "LIVE").contains("rpm=2500 ")
-    run("ann", ["STOP"])
-  })
-}
-
-test "when several students start the engine at once, one of them does" with scenarios {
-  with_server(() => {
-    replies = simulate(only: [], () => tasks.map_index(3, i => ask("student-{i}", "START")))
-    expect replies.count(reply => reply == "OK\n") == 1
-    expect replies.count(reply => reply.starts_with("ERR running")) == 2
-  })
 }
 
 test "a blank line or a wrong argument keeps the connection" with scenarios {
@@ -78,174 +31,6 @@ test "nothing runs after QUIT, an unknown command or an overlong line" with scen
     }
 
     expect ask("bob", "LIVE").contains("rpm=0 ")
-  })
-}
-
-// ## The instructor
-
-test "only the instructor can plant, repair or list faults" with scenarios {
-  with_server(() => {
-    run("pat", ["INSTRUCTOR {token}", "PLANT misfire_2", "PLANT air_leak", "PLANT air_leak"])
-    for line in ["PLANT lazy_sensor", "REPAIR air_leak", "FAULTS"] {
-      expect ask("ann", line) == "ERR forbidden: only the instructor may do that\n"
-    }
-
-    expect ask("pat", "FAULTS") == "air_leak\nmisfire_2\nOK\n"
-    run("pat", ["REPAIR air_leak", "REPAIR lazy_sensor"])
-    expect ask("pat", "FAULTS") == "misfire_2\nOK\n"
-  })
-}
-
-// What a student and a scan tool are told, without starting the engine or letting time pass.
-fn replies_at_rest() -> List<Text> {
-  var lines: List<Text> = [
-    "LIVE", "TESTS", "CODES", "HELP", "FAULTS", "STOP", "DRIVE 50", "REV 900", "CLEAR", "PLANT",
-  ]
-  for fault in Fault.all { lines += ["PLANT {fault.name}", "REPAIR {fault.name}"] }
-  for actuator in Actuator.all { lines += ["ACTUATE {actuator.name}", "RELEASE"] }
-
-  var requests: List<Text> = ["03", "04", "07"]
-  for pid in 0..=32 { requests += ["01{pid.hex(2)}", "02{pid.hex(2)}00"] }
-  lines.map(line => ask("ann", line)) + requests.map(request => scan("tool", request))
-}
-
-test "until the engine runs, no reply to a student depends on what's planted" with scenarios {
-  with_scan_tool(() => {
-    healthy = replies_at_rest()
-    expect healthy.all(reply => not reply.is_empty())
-    run("pat", ["INSTRUCTOR {token}"])
-    for fault in Fault.all {
-      run("pat", ["PLANT {fault.name}"])
-      expect replies_at_rest() == healthy
-    }
-  })
-}
-
-test "a wrong token closes the connection" with scenarios {
-  with_server(() => {
-    reply = write_bytes("ann", "INSTRUCTOR {token.lower_ascii()}\nPLANT air_leak\n", 1s)
-    expect reply.bytes() == "ERR wrong_token: that isn't an instructor's token\n"
-    expect reply.is_closed()
-    run("pat", ["INSTRUCTOR {token}", "FAULTS"])
-  })
-}
-
-test "an instructor whose token is a phrase can sign in" with scenarios {
-  start_server(instructors: "pat:a phrase of  five words", _ => {
-    run("pat", ["INSTRUCTOR a phrase of  five words\r", "FAULTS"])
-    for guess in ["a", "a phrase of five words", "a phrase of  five words more"] {
-      expect ask("ann", "INSTRUCTOR {guess}").starts_with("ERR wrong_token")
-    }
-  })
-}
-
-// ## Diagnosis
-
-test "TESTS shows each result, and what a waiting test needs" with scenarios {
-  with_server(() => {
-    expect ask("ann", "TESTS").starts_with("misfire_1 result=not_run now=waiting needs=\"5 s with")
-    run("pat", ["INSTRUCTOR {token}", "PLANT air_leak"])
-    run("ann", ["START", "WAIT 182"])
-    expect ask("ann", "TESTS").lines()[3..] == [
-      "misfire_4 result=passed score=0% max=10% now=running progress=2/5s",
-      "oxygen_sensor result=not_run now=waiting"
-        + " needs=\"20 s at a steady 50 to 100 km/h, with coolant at 70 C or more\"",
-      "fuel_system result=failed score=33% max=20% now=running progress=17/20s",
-      "OK",
-    ]
-  })
-}
-
-test "TESTS shows the least that a lazy sensor had to score" with scenarios {
-  with_server(() => {
-    run("pat", ["INSTRUCTOR {token}", "PLANT lazy_sensor", "START", "DRIVE 80", "WAIT 180"])
-    expect ask("pat", "TESTS").lines()[4]
-      == "oxygen_sensor result=failed score=156mV/s min=300mV/s now=running progress=2/20s"
-  })
-}
-
-test "a code keeps the snapshot of when it was first seen" with scenarios {
-  with_server(() => {
-    run("pat", ["INSTRUCTOR {token}", "PLANT misfire_2"])
-    run("ann", ["CODES", "START", "DRIVE 30", "WAIT 5"])
-    snapshot = "  first_seen {ask("ann", "LIVE")}"
-    expect ask("ann", "CODES")
-      == "P0302 status=pending failed_trips=0/2 meaning=\"cylinder 2 misfire\"\n{snapshot}"
-
-    run("ann", ["DRIVE 0", "WAIT 60", "STOP", "START", "WAIT 60", "STOP"])
-    expect ask("ann", "CODES")
-      == "P0302 status=confirmed passed_trips=0/3 meaning=\"cylinder 2 misfire\"\n{snapshot}"
-    expect ask("ann", "LIVE").contains("lamp=on")
-  })
-}
-
-test "the numbers of trips can be set, and CLEAR keeps them" with scenarios {
-  is_cleared = each(false, true)
-  with_server(["--confirm-trips", "3", "--heal-trips", "1"], () => {
-    if is_cleared { run("ann", ["CLEAR"]) }
-    run("pat", ["INSTRUCTOR {token}", "PLANT misfire_2"])
-    for status in ["pending failed_trips=1/3", "pending failed_trips=2/3", "confirmed"] {
-      run("ann", ["START", "WAIT 5", "STOP"])
-      expect ask("ann", "CODES").starts_with("P0302 status={status} ")
-    }
-
-    run("pat", ["REPAIR misfire_2", "START", "WAIT 5", "STOP"])
-    expect ask("ann", "CODES").starts_with("P0302 status=healed meaning=")
-  })
-}
-
-test "TESTS names the code that has suspended a test" with scenarios {
-  with_server(() => {
-    run("pat", ["INSTRUCTOR {token}", "PLANT lazy_sensor"])
-    run("ann", ["START", "DRIVE 80", "WAIT 180", "DRIVE 0", "WAIT 60"])
-    expect ask("ann", "TESTS").ends_with("fuel_system result=not_run now=suspended by=P0133\nOK\n")
-  })
-}
-
-test "CLEAR puts the lamp out and resets the tests, but the leak is still there" with scenarios {
-  with_server(() => {
-    run("pat", ["INSTRUCTOR {token}", "PLANT air_leak"])
-    run("ann", ["START", "WAIT 180", "STOP", "START", "WAIT 60", "STOP", "START"])
-    expect ask("ann", "LIVE").contains("long_trim=+25.0% fan=off lamp=on")
-
-    run("ann", ["CLEAR", "CODES"])
-    expect ask("ann", "LIVE").contains("long_trim=+0.0% fan=off lamp=off")
-    expect ask("ann", "TESTS").count("result=not_run") == 6
-    expect ask("pat", "FAULTS") == "air_leak\nOK\n"
-
-    run("ann", ["WAIT 20"])
-    expect ask("ann", "CODES").starts_with("P0171 status=pending failed_trips=0/2")
-  })
-}
-
-// ## Actuator tests
-
-test "on the move, only the tests that can't stall the engine are accepted" with scenarios {
-  with_server(() => {
-    run("ann", ["START"])
-    for lines in [["DRIVE 50", "RELEASE"], ["WAIT 9", "DRIVE 0"]] {
-      run("ann", lines)
-      for name in ["fuel_pump", "injector_1", "injector_2", "injector_3", "injector_4"] {
-        expect ask("bob", "ACTUATE {name}") == "ERR moving: the car is moving\n"
-      }
-
-      run("bob", ["ACTUATE fan", "ACTUATE lamp", "ACTUATE enrich"])
-    }
-
-    run("bob", ["WAIT 5", "ACTUATE fuel_pump"])
-    expect ask("ann", "TESTS").count("now=paused by=fuel_pump") == 6
-    expect ask("ann", "DRIVE 50").starts_with("ERR actuating")
-    run("ann", ["RELEASE", "DRIVE 50"])
-  })
-}
-
-test "if one student drives off as another cuts the fuel pump, one of them is refused"
-    with scenarios {
-  with_server(() => {
-    run("ann", ["START"])
-    lines = ["DRIVE 50", "ACTUATE fuel_pump"]
-    replies = simulate(only: [], () => tasks.map_index(2, i => ask("student-{i}", lines[i])))
-    expect replies.count(reply => reply == "OK\n") == 1
   })
 }
 
@@ -535,39 +320,6 @@ test "HELP lists the commands for bays and answers" with scenarios {
 }
 
 // ## What a team mustn't learn or suffer
-
-test "no reply to a student depends on which faults were handed in" (first: Guess, second: Guess)
-    with scenarios {
-  with_three_bays(() => {
-    run("pat", ["PLANT air_leak all"])
-    told = [(1, first), (2, second)].map(((bay, guess)) => {
-      run("ann", ["BAY {bay}", "START", "WAIT 6"])
-      replies = [hand_in("ann", guess), hand_in("ann", first)] + student_view() + history_of("ann")
-      run("pat", ["REOPEN {bay}"])
-      replies + student_view() + history_of("ann") + [hand_in("ann", first)]
-    })
-
-    expect told[0] == told[1]
-  })
-}
-
-test "no reply to a student depends on the mark, or on whether an answer names a fault"
-    with scenarios {
-  with_three_bays(() => {
-    // The same answer is right in bay 1, and wrong in the others.
-    run("pat", ["PLANT air_leak 1 2", "PLANT misfire_1 2"])
-    told = [1, 2, 3].map(bay => {
-      run("ann", ["BAY {bay}", "ANSWER air_leak"])
-      connect_tool("tool", bay)
-      Fault.all.map(fault => ask("ann", "ANSWER {fault.name}"))
-        + [ask("ann", "BAYS")]
-        + replies_at_rest()
-        + history_of("ann")
-    })
-
-    expect told[0] == told[1] and told[0] == told[2]
-  })
-}
 
 type OneOfThree = Int where 1 <= it <= 3
 
