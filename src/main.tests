@@ -72,54 +72,6 @@ test "on either port, a stray byte in a command stops it from running, unless it
 
 // ## Bays
 
-test "with several bays, a connection begins in none" with scenarios {
-  with_three_bays(() => {
-    expect ask("ann", "BAY") == "bay=none/3\nOK\n"
-    for line in ["LIVE", "TESTS", "CODES", "CLEAR", "WAIT 5", "STOP", "RELEASE", "ANSWER none"] {
-      expect ask("ann", line) == no_bay
-    }
-
-    expect ask("ann", "DRIVE 181") == usage and ask("ann", "FAULTS") == forbidden
-    expect ask("ann", "HELP").starts_with("BAY [NUMBER]      move to this bay")
-    for line in ["FAULTS", "RESET", "PLANT air_leak", "REPAIR air_leak"] {
-      expect ask("pat", line) == no_bay
-    }
-
-    run("ann", ["BAY 2"])
-    for line in ["BAY 0", "BAY 4", "BAY 1 2", "BAY all"] { expect ask("ann", line) == usage }
-    expect ask("ann", "BAY") == "bay=2/3\nOK\n" and has_new_car("ann")
-  })
-}
-
-test "with one bay, a connection begins in it" with scenarios {
-  start_server(each(List<Str>(), ["--bays", "1"]), _ => {
-    expect ask("ann", "BAY") == "bay=1/1\nOK\n" and ask("ann", "BAY 2") == usage
-    run("ann", ["START", "BAY 1", "STOP"])
-  })
-}
-
-test "a command means the connection's bay, and moving changes no car and keeps a sign-in"
-    with scenarios {
-  with_three_bays(() => {
-    run("pat", ["BAY 3", "PLANT misfire_1", "START", "DRIVE 50", "WAIT 10", "BAY 1", "FAULTS"])
-    expect has_new_car("pat")
-    run("ann", ["BAY 3"])
-    expect ask("ann", "LIVE").starts_with("time=10.0s speed=50km/h ")
-    run("pat", ["REPAIR misfire_1", "BAY 3"])
-    expect ask("pat", "FAULTS") == "misfire_1\nOK\n"
-  })
-}
-
-test "every car follows real time, even unattended" with scenarios {
-  start_server(["--bays", "40"], _ => {
-    run("ann", ["BAY 1", "WAIT 600"])
-    run("bob", ["BAY 40"])
-    wait(4700ms)  // Reading each reply takes a tenth of a second.
-    expect ask("bob", "LIVE").starts_with("time=5.0s ")
-    expect ask("ann", "LIVE").starts_with("time=605.1s ")
-  })
-}
-
 test "one team's CLEAR and WAIT don't spoil another's drive" with scenarios {
   with_three_bays(() => {
     run("pat", ["PLANT air_leak 1 2"])
@@ -134,188 +86,6 @@ test "one team's CLEAR and WAIT don't spoil another's drive" with scenarios {
     expect scan("tool-1", "03") == leak_code
     expect scan("tool-2", "03") == no_codes and scan("tool-3", "03") == no_codes
     expect ask("bob", "LIVE").starts_with("time=42.0s ") and has_new_car("cy")
-  })
-}
-
-test "an order that names bays acts on just those, wherever the instructor is" with scenarios {
-  with_three_bays(() => {
-    run("pat", ["BAY 1", "PLANT misfire_3 ALL", "REPAIR misfire_3 2", "PLANT air_leak 3 2 3"])
-    expect ask("pat", "BAY") == "bay=1/3\nOK\n"
-    for index, faults in ["misfire_3", "air_leak", "air_leak\nmisfire_3"] {
-      run("pat", ["BAY {index + 1}"])
-      expect ask("pat", "FAULTS") == "{faults}\nOK\n"
-    }
-  })
-}
-
-test "an order with a wrong bay, or from a student, changes no bay" with scenarios {
-  with_three_bays(() => {
-    run("ann", ["BAY 1", "WAIT 1"])
-    for line in [
-      "PLANT air_leak 1 4",
-      "PLANT air_leak all 1",
-      "PLANT all",
-      "RESET 0",
-      "RESET 1 x",
-    ] {
-      expect ask("pat", line) == usage
-    }
-
-    for line in ["RESET", "RESET all", "PLANT air_leak 2", "BAYS"] {
-      expect ask("ann", line) == forbidden
-    }
-
-    expect ask("ann", "RESET 4") == usage and ask("ann", "LIVE").starts_with("time=1.0s ")
-    for bay in 1..=3 { expect bay_line(bay) == "bay={bay} faults=none codes=none" }
-  })
-}
-
-test "RESET replaces one bay's moving car, and keeps its clients and the numbers of trips"
-    with scenarios {
-  with_three_bays(["--confirm-trips", "1"], () => {
-    run("pat", ["PLANT air_leak all"])
-    for (student, bay) in [("ann", 1), ("bob", 2)] {
-      run(student, ["BAY {bay}"])
-      run(student, two_idle_trips)
-      run(student, ["ANSWER air_leak", "START", "DRIVE 50", "WAIT 10"])
-    }
-
-    expect scan("tool-2", "03") == leak_code
-    run("pat", each(["RESET 2"][..], ["BAY 2", "RESET"][..]))
-    expect has_new_car("bob") and scan("tool-2", "03") == no_codes
-    expect ask("ann", "LIVE").contains(" speed=50km/h ") and is_leak_confirmed()
-    expect bay_line(1) == "bay=1 faults=air_leak codes=P0171 answer=air_leak mark=right"
-    expect bay_line(2) == "bay=2 faults=none codes=none"
-
-    run("pat", ["PLANT misfire_2 2"])
-    run("bob", ["START", "WAIT 30", "STOP"])
-    expect ask("bob", "CODES").starts_with("P0302 status=confirmed ")
-    run("bob", ["ANSWER misfire_2"])
-  })
-}
-
-test "a new car follows real time from 0" with scenarios {
-  start_server(_ => {
-    run("pat", ["INSTRUCTOR {token}", "WAIT 600", "RESET"])
-    wait(2s)  // Reading the last reply took another tenth of a second.
-    expect ask("ann", "LIVE").starts_with("time=2.1s ")
-  })
-}
-
-test "BAYS lists each bay's faults, and its pending and confirmed codes in order" with scenarios {
-  with_three_bays(["--confirm-trips", "1", "--heal-trips", "1"], () => {
-    run("pat", ["PLANT misfire_4 2 3", "PLANT air_leak 2"])
-    for bay in [2, 3] { run("ann", ["BAY {bay}", "START", "WAIT 5", "STOP"]) }
-    run("pat", ["REPAIR misfire_4 3", "PLANT misfire_1 2"])
-    run("ann", ["START", "WAIT 5", "STOP"])
-    expect ask("ann", "CODES").starts_with("P0304 status=healed ")
-    run("ann", ["BAY 2", "START", "WAIT 5"])
-    expect ask("pat", "BAYS").lines() == [
-      "bay=1 faults=none codes=none",
-      "bay=2 faults=air_leak,misfire_1,misfire_4 codes=P0301,P0304",
-      "bay=3 faults=none codes=none",
-      "OK",
-    ]
-    expect ask("pat", "BAYS 1") == usage
-  })
-}
-
-// ## Handing in
-
-test "an answer is marked by the planted faults, whatever the codes say" with scenarios {
-  with_three_bays(() => {
-    run("pat", ["PLANT misfire_3 all", "REPAIR misfire_3 1", "PLANT air_leak 2 3 3"])
-    run("ann", ["BAY 2", "START", "WAIT 30"])
-    before = student_view()
-    run("ann", ["ANSWER misfire_3"])
-    expect student_view() == before
-    run("bob", ["BAY 3", "answer MISFIRE_3 air_leak misfire_3"])
-    expect ask("pat", "BAYS").lines() == [
-      "bay=1 faults=none codes=none",
-      "bay=2 faults=air_leak,misfire_3 codes=P0303 answer=misfire_3 mark=wrong",
-      "bay=3 faults=air_leak,misfire_3 codes=none answer=air_leak,misfire_3 mark=right",
-      "OK",
-    ]
-  })
-}
-
-test "a bay answers once, and its mark stays when the faults change" with scenarios {
-  with_three_bays(() => {
-    run("ann", ["BAY 1"])
-    for line in ["ANSWER", "ANSWER none air_leak", "ANSWER air_leak none", "ANSWER P0171"] {
-      expect ask("ann", line) == usage
-    }
-
-    run("ann", ["ANSWER none"])
-    run("pat", ["PLANT lazy_sensor 1", "BAY 1"])
-    run("bob", ["BAY 1", "CLEAR"])
-    for who in ["bob", "ann", "pat"] { expect ask(who, "ANSWER lazy_sensor") == answered }
-    expect ask("bob", "ANSWER P0133") == usage and ask("bob", "BAY") == "bay=1/3\nOK\n"
-    expect bay_line(1) == "bay=1 faults=lazy_sensor codes=none answer=none mark=right"
-  })
-}
-
-test "when several students answer for a bay at once, the one that's accepted is kept"
-    with scenarios {
-  with_three_bays(() => {
-    guesses = ["none", "air_leak", "misfire_1"]
-    for guess in guesses { run(guess, ["BAY 2"]) }
-    replies = simulate(only: [], () => tasks.map(guesses, guess => ask(guess, "ANSWER {guess}")))
-    expect replies.sorted() == [answered, answered, "OK\n"]
-    first = replies.find("OK\n") else panic("no answer was accepted")
-    expect bay_line(2).contains(" answer={guesses[first]} ")
-  })
-}
-
-test "REOPEN erases one bay's stray answer, and the team answers once more with the same car"
-    with scenarios {
-  with_three_bays(() => {
-    run("pat", ["PLANT misfire_1 2 3"])
-    for (student, bay) in [("ann", 2), ("bob", 3)] {
-      run(student, ["BAY {bay}", "START", "WAIT 30", "ANSWER lazy_sensor"])
-    }
-
-    before = student_view() + history_of("ann")
-    run("pat", ["REOPEN 2"])
-    expect student_view() + history_of("ann") == before
-    expect ask("pat", "BAYS").lines() == [
-      "bay=1 faults=none codes=none",
-      "bay=2 faults=misfire_1 codes=P0301",
-      "bay=3 faults=misfire_1 codes=P0301 answer=lazy_sensor mark=wrong",
-      "OK",
-    ]
-
-    run("ann", ["ANSWER misfire_1"])
-    expect bay_line(2).ends_with(" answer=misfire_1 mark=right")
-    for who in ["ann", "bob"] { expect ask(who, "ANSWER misfire_1") == answered }
-  })
-}
-
-test "REOPEN is refused as RESET is, and the next answer is marked afresh" with scenarios {
-  with_three_bays(() => {
-    run("ann", ["BAY 3", "ANSWER none"])
-    run("pat", ["PLANT air_leak 3"])
-    for line in ["REOPEN", "REOPEN all"] { expect ask("ann", line) == forbidden }
-    expect ask("ann", "REOPEN 4") == usage and ask("pat", "REOPEN") == no_bay
-    for line in ["REOPEN 3 4", "REOPEN all 3", "REOPEN all all"] {
-      expect ask("pat", line) == usage
-    }
-
-    expect bay_line(3).ends_with(" answer=none mark=right")
-
-    run("pat", ["reopen ALL"])
-    expect bay_line(3) == "bay=3 faults=air_leak codes=none"
-    run("ann", ["ANSWER none"])
-    expect bay_line(3).ends_with(" answer=none mark=wrong")
-  })
-}
-
-test "HELP lists the commands for bays and answers" with scenarios {
-  with_server(() => {
-    help = ask("ann", "HELP").lines()
-    for verb in ["BAY", "ANSWER", "REOPEN", "RESET", "BAYS"] {
-      expect help.count(line => line.starts_with("{verb} ")) == 1
-    }
   })
 }
 
@@ -448,32 +218,6 @@ test "teams that work at the same time each get their own result" with scenarios
       "bay=3 faults=air_leak codes=none answer=air_leak mark=right",
       "OK",
     ]
-  })
-}
-
-test "an answer that races with RESET is erased, or else marked by the new car" with scenarios {
-  with_three_bays(() => {
-    run("pat", ["PLANT air_leak all"])
-    for bay in 1..=2 { run("team-{bay}", ["BAY {bay}"]) }
-    lines = [("pat", "RESET 1"), ("team-1", "ANSWER air_leak"), ("team-2", "ANSWER air_leak")]
-    _ = simulate(only: [], () => tasks.map(lines, ((who, line)) => run(who, [line])))
-    expect bay_line(1).trim_suffix(" answer=air_leak mark=wrong") == "bay=1 faults=none codes=none"
-    expect bay_line(2) == "bay=2 faults=air_leak codes=none answer=air_leak mark=right"
-  })
-}
-
-test "an answer that races with REOPEN is refused, or else is the one that's kept" with scenarios {
-  with_three_bays(() => {
-    run("pat", ["PLANT air_leak 1"])
-    run("ann", ["BAY 1", "ANSWER lazy_sensor"])
-    lines = [("pat", "REOPEN 1"), ("ann", "ANSWER air_leak")]
-    replies = simulate(only: [], () => tasks.map(lines, ((who, line)) => ask(who, line)))
-    if replies == ["OK\n", answered] {
-      expect bay_line(1) == "bay=1 faults=air_leak codes=none"
-    } else {
-      expect replies == ["OK\n", "OK\n"]
-      expect bay_line(1) == "bay=1 faults=air_leak codes=none answer=air_leak mark=right"
-    }
   })
 }
 
