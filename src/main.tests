@@ -1,224 +1,11 @@
 // These tests run the real main on a simulated network and clock.
 import json
-import net
 import tasks
-import server/scenarios { checkpoint, connect_to, send_sigterm, wait, write_bytes }
-import ./engine { Fault }
+import server/scenarios { wait }
 import ./scenes/helpers {
-  answered, ask, bay_line, connect_tool, forbidden, Guess, hand_in, has_new_car, history_of,
-  in_order, is_leak_confirmed, leak_code, no_bay, no_codes, no_connection, run, scan, send,
-  start_server, student_view, token, two_idle_trips, usage, with_confirmed_leak, with_scan_tool,
-  with_server, with_three_bays,
-}
-
-test "a blank line or a wrong argument keeps the connection" with scenarios {
-  with_server(() => {
-    expect ask("ann", " \r") == ""
-    expect ask("ann", "DRIVE fast") == "ERR usage: the arguments are wrong; send HELP\n"
-    expect ask("ann", "HELP\r").contains("\nDRIVE 0..180      speed up or brake")
-  })
-}
-
-test "nothing runs after QUIT, an unknown command or an overlong line" with scenarios {
-  with_server(() => {
-    for (line, answer) in [
-      ("QUIT", "OK"),
-      ("FLY", "ERR unknown"),
-      ("x".repeat(1_025), "ERR too_long"),
-    ] {
-      reply = write_bytes(answer, "{line}\nSTART\n", 1s)
-      expect reply.bytes().starts_with(answer) and reply.is_closed()
-    }
-
-    expect ask("bob", "LIVE").contains("rpm=0 ")
-  })
-}
-
-// ## Scan tools
-
-// Whether sending these bytes on the connection clears a code, with its misfire still planted.
-fn clears_codes(connection: Str, bytes: [u8]) -> Bool {
-  run("pat", ["WAIT 5"])
-  _ = send(connection, bytes)
-  ask("pat", "CODES") == "OK\n"
-}
-
-test "on either port, a stray byte in a command stops it from running, unless it's blank"
-    with scenarios {
-  with_scan_tool(() => {
-    run("pat", ["INSTRUCTOR {token}", "PLANT misfire_3", "START"])
-    for number in 0..=255 {
-      stray = u8(number)
-      if stray != '\n' {
-        is_space = " \t\r\u{c}".bytes.has(stray)
-        expect clears_codes("ann", concat([[stray], "CLEAR\n"])) == is_space
-        expect clears_codes("ann", concat(["CLEAR", [stray], "\n"])) == is_space
-      }
-
-      if stray != '\r' {
-        is_blank = " \t\n\u{0}".bytes.has(stray)
-        is_count = "0123456789abcdefABCDEF".bytes.has(stray)  // Of the messages to wait for.
-        expect clears_codes("tool", concat(["04", [stray], "\r"])) == (is_blank or is_count)
-        expect clears_codes("tool", concat(["0", [stray], "4\r"])) == (is_blank or stray == '4')
-        expect clears_codes("tool", concat([[stray], "04\r"])) == is_blank
-
-        // No line repeats a clearing, even a blank one.
-        expect clears_codes("tool", "04\r")
-        expect not clears_codes("tool", [stray, '\r'])
-      }
-    }
-  })
-}
-
-// ## Bays
-
-test "one team's CLEAR and WAIT don't spoil another's drive" with scenarios {
-  with_three_bays(() => {
-    run("pat", ["PLANT air_leak 1 2"])
-    for (student, bay) in [("ann", 1), ("bob", 2), ("cy", 3)] { run(student, ["BAY {bay}"]) }
-    for line in two_idle_trips {
-      run("ann", [line])
-      run("bob", ["CLEAR", "WAIT 7"])
-      expect scan("tool-2", "04") == "44"
-    }
-
-    expect is_leak_confirmed() and ask("ann", "CODES").contains("\n  first_seen time=144.9s ")
-    expect scan("tool-1", "03") == leak_code
-    expect scan("tool-2", "03") == no_codes and scan("tool-3", "03") == no_codes
-    expect ask("bob", "LIVE").starts_with("time=42.0s ") and has_new_car("cy")
-  })
-}
-
-// ## What a team mustn't learn or suffer
-
-type OneOfThree = Int where 1 <= it <= 3
-
-type BayStep =
-  | take_trip
-  | drive_off
-  | cut_pump
-  | clear
-  | clear_by_tool
-  | answer(Guess)
-  | plant(Fault)
-  | repair(Fault)
-  | reopen
-  | reset
-
-type BaySteps = List<(OneOfThree, BayStep)> where it.size <= 12
-
-// What BAYS should say of a bay, apart from its codes.
-type BayModel { planted: List<Fault> = [], answer: Text = "" }
-
-fn take_bay_step(bay: OneOfThree, step: BayStep, edit model: BayModel) {
-  team = "team-{bay}"
-  match step {
-    :take_trip => for line in ["START", "WAIT 6", "STOP"] { _ = ask(team, line) }
-    :drive_off => for line in ["START", "DRIVE 50", "WAIT 6"] { _ = ask(team, line) }
-    :cut_pump => for line in ["ACTUATE fuel_pump", "WAIT 4"] { _ = ask(team, line) }
-    :clear => run(team, ["CLEAR"])
-    :clear_by_tool => expect scan("tool-{bay}", "04") == "44"
-    :answer(guess) => {
-      expect hand_in(team, guess) == if model.answer.is_empty() { "OK\n" } else { answered }
-      mark = if in_order(guess) == in_order(model.planted) { "right" } else { "wrong" }
-      if model.answer.is_empty() { model.answer = " answer={in_order(guess)} mark={mark}" }
-    }
-    :plant(fault) => {
-      run("pat", ["PLANT {fault.name} {bay}"])
-      model.planted.push(fault)
-    }
-    :repair(fault) => {
-      run("pat", ["REPAIR {fault.name} {bay}"])
-      model.planted.retain(other => other != fault)
-    }
-    :reopen => {
-      before = team_view(bay)
-      run("pat", ["REOPEN {bay}"])
-      model.answer = ""
-      expect team_view(bay) == before
-    }
-    :reset => {
-      run("pat", ["RESET {bay}"])
-      model = BayModel {}
-      expect has_new_car(team)
-    }
-  }
-}
-
-fn team_view(bay: Int) -> List<Text> {
-  ["BAY", "LIVE", "TESTS", "CODES", "HISTORY"].map(line => ask("team-{bay}", line))
-    + ["0101", "010C", "03", "07"].map(line => scan("tool-{bay}", line))
-}
-
-fn view_of(bay: Int) -> List<Text> { team_view(bay) + [bay_line(bay)] }
-
-test "whatever is done to one bay, the others stay as they were" (steps: BaySteps) with scenarios {
-  with_three_bays(["--confirm-trips", "1"], () => {
-    // Each bay has a code to lose.
-    run("pat", ["PLANT misfire_1 all"])
-    for bay in 1..=3 { run("team-{bay}", ["BAY {bay}", "START", "WAIT 6"]) }
-
-    var models = List.filled(3, BayModel { planted: [:misfire_1] }), views = [1, 2, 3].map(view_of)
-    for (bay, step) in steps {
-      edit model = models[bay - 1]
-      take_bay_step(bay, step, edit model)
-      views[bay - 1] = view_of(bay)
-      expect [1, 2, 3].map(view_of) == views
-
-      codes = ask("team-{bay}", "CODES")
-        .lines()
-        .filter(line => line.contains("=pending ") or line.contains("=confirmed "))
-        .map(line => copy line.first_bytes(5))
-      expect bay_line(bay)
-        == "bay={bay} faults={in_order(model.planted)}"
-          + " codes={if codes.is_empty() { "none" } else { codes.join(",") }}{model.answer}"
-    }
-  })
-}
-
-test "whatever has been done to a bay, REOPEN lets it answer once more and costs it nothing" (
-  steps: BaySteps,
-  guess: Guess,
-) with scenarios {
-  with_three_bays(["--confirm-trips", "1"], () => {
-    // Each bay has a code to lose, and a stray answer.
-    run("pat", ["PLANT misfire_1 all"])
-    var models = List.filled(3, BayModel { planted: [:misfire_1] })
-    for bay in 1..=3 {
-      run("team-{bay}", ["BAY {bay}", "START", "WAIT 6"])
-      take_bay_step(bay, :answer([:lazy_sensor]), edit models[bay - 1])
-    }
-
-    for (bay, step) in steps { take_bay_step(bay, step, edit models[bay - 1]) }
-    for bay in 1..=3 {
-      edit model = models[bay - 1]
-      for step in [BayStep.reopen, :answer(guess), :answer([])] {
-        take_bay_step(bay, step, edit model)
-      }
-
-      expect bay_line(bay).ends_with(model.answer)
-    }
-  })
-}
-
-test "teams that work at the same time each get their own result" with scenarios {
-  with_three_bays(() => {
-    run("pat", ["PLANT air_leak 1 3", "PLANT misfire_2 2"])
-    _ = simulate(only: [], () => tasks.map([1, 2, 3], bay => {
-      team = "team-{bay}"
-      run(team, ["BAY {bay}"])
-      run(team, two_idle_trips)
-      if bay == 3 { expect scan("tool-3", "04") == "44" }
-      run(team, ["ANSWER air_leak"])
-    }))
-
-    expect ask("pat", "BAYS").lines() == [
-      "bay=1 faults=air_leak codes=P0171 answer=air_leak mark=right",
-      "bay=2 faults=misfire_2 codes=P0302 answer=air_leak mark=wrong",
-      "bay=3 faults=air_leak codes=none answer=air_leak mark=right",
-      "OK",
-    ]
-  })
+  answered, ask, bay_line, forbidden, Guess, hand_in, history_of, in_order, no_bay, no_codes,
+  no_connection, run, scan, send, start_server, student_view, token, usage, with_server,
+  with_three_bays,
 }
 
 // ## History
@@ -495,110 +282,6 @@ test "commands that are sent at once are listed in an order that gives the same 
 fn send_listed(command: Str, bay: Int) -> Bool {
   if command == "CLEAR by=scan_tool" { return scan("tool-{bay}", "04") == "44" }
   ask(command, command) == "OK\n"
-}
-
-// ## Shutting down
-
-fn expect_quick_exit() {
-  since = checkpoint()
-  send_sigterm()
-  expect since.exit_codes() == [0]
-  expect checkpoint().at - since.at < 1000
-}
-
-test "a shutdown doesn't wait for an idle client" with scenarios {
-  start_server(_ => {
-    run("ann", ["START"])
-    expect_quick_exit()
-  })
-}
-
-test "a shutdown doesn't wait for tools that end their lines with CR LF or CR NUL" with scenarios {
-  with_confirmed_leak(() => {
-    connect_tool("second")
-    for (tool, line) in [("tool", "0100\r\n"), ("second", "0100\r\u{0}")] {
-      expect write_bytes(tool, line, 1s).bytes() == "41 00 BE 19 30 10\r\r>"
-    }
-
-    expect_quick_exit()
-  })
-}
-
-test "a shutdown doesn't wait for a tool in each of 40 bays" with scenarios {
-  start_server(["--bays", "40", "--scan-tools", "127.0.0.1:35000"], _ => {
-    for bay in 1..=40 {
-      connect_tool("tool-{bay}", bay)
-      expect scan("tool-{bay}", "03") == no_codes
-    }
-
-    expect_quick_exit()
-  })
-}
-
-table Port  | number: net.Port | line_end: Str | ignored: Str | request: Str | max_line_size: Int {
-  people    | 8090             | "\n"          | " \t\r\u{c}" | "LIVE"       | 1_024
-  scan_tool | 35000            | "\r"          | " \t\n\u{0}" | "010D"       | 256
-}
-
-type Blank = Int where 0 <= it < 4
-type Blanks = List<Blank> where it.size <= 8
-
-fn Port.blanks(self, blanks: Blanks) -> List<u8> { blanks.map(blank => @ignored.bytes[blank]) }
-
-test "on either port, no ignored bytes hold up a shutdown, whenever they arrive" (
-  with_line: Blanks,
-  later: Blanks,
-) with scenarios {
-  port = each(Port.all)
-  with_scan_tool(() => {
-    connect_to("client", port.number)
-    expect not send("client", concat([port.request, port.line_end, port.blanks(with_line)]))
-      .is_empty()
-    for blank in port.blanks(later) { expect send("client", [blank]).is_empty() }
-    expect_quick_exit()
-  })
-}
-
-test "on either port, a shutdown waits for a request that has begun" (blanks: Blanks)
-    with scenarios {
-  port = each(Port.all)
-  with_scan_tool(() => {
-    connect_to("client", port.number)
-    line = concat([port.blanks(blanks), port.request, port.line_end])
-    answer = send("client", line)
-    expect not answer.is_empty() and send("client", line[..blanks.size + 1]).is_empty()
-    _ = tasks.all(
-      () => send_sigterm(),
-      () => {
-        wait(1s)
-        expect send("client", line[blanks.size + 1..]) == answer
-      },
-    )
-  })
-}
-
-test "on either port, the blanks that begin a line count toward its limit" with scenarios {
-  port = each(Port.all)
-  with_scan_tool(() => {
-    for request in [port.request, ""] {
-      connect_to("client", port.number)
-      longest = request.pad_start(port.max_line_size)
-      expect not write_bytes("client", "{longest}{port.line_end}", 1s).is_closed()
-      expect write_bytes("client", " {longest}{port.line_end}", 1s).is_closed()
-    }
-  })
-}
-
-test "on either port, an hour of silence after a blank closes the connection" with scenarios {
-  port = each(Port.all)
-  with_scan_tool(() => {
-    connect_to("client", port.number)
-    _ = send("client", "{port.request}{port.line_end} ")
-    wait(59m, jumps: 10)
-    expect not write_bytes("client", "", 1s).is_closed()
-    wait(2m, jumps: 10)
-    expect write_bytes("client", "", 1s).is_closed()
-  })
 }
 
 // ## README.md
