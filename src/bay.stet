@@ -56,15 +56,15 @@ pub fn Bay.act(edit self, action: Action) {
   @history.add(entry)
 }
 
-pub fn Bay.serve_scan_tool(edit self, request: [u8]) -> List<obd.Message> {
+pub fn Bay.serve_scan_tool(edit self, request: obd.Request) -> List<obd.Message> {
   // A request either clears the codes and is listed, or changes nothing.
-  claim if request is [0x04] {
+  claim if request is :clear_codes {
     is_cleared(old @car, @car) and has_listed(old self, self, :clear_by_scan_tool)
   } else {
     identical(self, old self)
   }
 
-  if request is [0x04] { @history.add(@entry_for(:clear_by_scan_tool)) }
+  if request is :clear_codes { @history.add(@entry_for(:clear_by_scan_tool)) }
   obd.answer(edit @car, request)
 }
 

@@ -11,31 +11,55 @@ import ./signals { degree }
 // At most seven bytes, as on an ISO 9141 line. An answer is any number of these.
 pub type Message = List<u8>
 
+// A PID is the standard number of a value.
+pub type Request =
+  | live_value(pid: u8)
+  | frozen_value(pid: u8, frame: u8)
+  | confirmed_codes
+  | clear_codes
+  | pending_codes
+  | unsupported
+
+// The first byte is the number of a service.
+pub fn parse(bytes: [u8]) -> Request {
+  // Only service 04, with nothing after it, asks to clear the codes.
+  claim (result is :clear_codes) == (bytes is [0x04])
+
+  match bytes {
+    [0x01, pid] => :live_value(pid)
+    [0x02, pid, frame] => :frozen_value(pid, frame)
+    [0x03] => :confirmed_codes
+    [0x04] => :clear_codes
+    [0x07] => :pending_codes
+    else => :unsupported
+  }
+}
+
 // A request that the computer doesn't support gets no messages.
-pub fn answer(edit car: Car, request: [u8]) -> List<Message> {
-  // Service 04 clears the codes, and no other request changes anything.
-  claim if request is [0x04] { is_cleared(old car, car) } else { identical(car, old car) }
+pub fn answer(edit car: Car, request: Request) -> List<Message> {
+  // No request but one to clear the codes changes anything.
+  claim if request is :clear_codes { is_cleared(old car, car) } else { identical(car, old car) }
 
   diagnostics = car.computer.diagnostics
   match request {
-    [0x01, pid] => [
+    :live_value(pid) => [
       concat([[0x41, pid], live_value(diagnostics, car.reading(), pid) else return []]),
     ]
-    [0x02, pid, frame] => [
+    :frozen_value(pid, frame) => [
       concat([[0x42, pid, frame], frozen_value(diagnostics, pid, frame) else return []]),
     ]
-    [0x03] => code_messages(diagnostics, 0x43, :confirmed)
-    [0x04] => {
+    :confirmed_codes => code_messages(diagnostics, 0x43, :confirmed)
+    :clear_codes => {
       car.clear_codes()
       [[0x44]]
     }
-    [0x07] => code_messages(diagnostics, 0x47, :pending)
-    else => []
+    :pending_codes => code_messages(diagnostics, 0x47, :pending)
+    :unsupported => []
   }
 }
 
 // Only for its proof, that a scan tool learns of a fault only from the sensors and the computer.
-pub fn hides_faults(take a: Car, take b: Car, request: [u8]) -> Bool {
+pub fn hides_faults(take a: Car, take b: Car, request: Request) -> Bool {
   proved require looks_the_same(a, b)
 
   claim result
@@ -45,7 +69,7 @@ pub fn hides_faults(take a: Car, take b: Car, request: [u8]) -> Bool {
 
 // ## Values
 
-// A PID is the standard number of a value. These are the ones that come from a Reading.
+// The PIDs that come from a Reading.
 const reading_pids: [u8] = [0x03, 0x04, 0x05, 0x06, 0x07, 0x0c, 0x0d, 0x10, 0x14]
 
 fn value(reading: Reading, pid: u8) -> List<u8>? {

@@ -62,7 +62,7 @@ fn Adapter.respond(edit self, bay: BayNumber, line: Str) -> List<Text>? {
   // Whatever came before, only a line that itself says 04, with at most a count, clears the codes.
   claim before Adapter.ask_car(_, _, request) {
     digits = line.replace(" ", "").upper_ascii()
-    if request is [0x04] { digits.starts_with("04") and digits.size <= 3 }
+    if request is :clear_codes { digits.starts_with("04") and digits.size <= 3 }
   }
 
   // An empty line repeats the last command, unless that asked to clear the codes.
@@ -77,18 +77,19 @@ fn Adapter.respond(edit self, bay: BayNumber, line: Str) -> List<Text>? {
   // Some tools begin with a line of DELs, to get a prompt without repeating a command.
   if command.bytes.all(byte => byte == 0x7f) { return ["?"] }
 
-  request = try parse_request(command)
-  if request.is_empty() { return ["?"] }
+  bytes = try parse_request(command)
+  if bytes.is_empty() { return ["?"] }
+  request = obd.parse(bytes)
 
   // A bare Enter would erase whatever codes have been stored since.
-  if typed.is_empty() and request is [0x04] { return ["?"] }
+  if typed.is_empty() and request is :clear_codes { return ["?"] }
 
   if @bus is :other(_) { return ["UNABLE TO CONNECT"] }
   messages = @ask_car(bay, request)
   if messages.is_empty() { ["NO DATA"] } else { messages.map(message => @show(message)) }
 }
 
-fn Adapter.ask_car(self, number: BayNumber, request: [u8]) -> List<Message> {
+fn Adapter.ask_car(self, number: BayNumber, request: obd.Request) -> List<Message> {
   // A tool that's set to another bus reads nothing from the car, and changes nothing in it.
   proved require @bus is :automatic | :this_car
 
