@@ -17,14 +17,21 @@ const message_header: [u8] = [0x48, 0x6b, 0x10]  // A reply to the tester, from 
 // The bus that the tool has told the adapter to use. Another bus is named by one character.
 type Bus = automatic | this_car | other(Char)
 
+// What a line asks of the adapter.
+type Command =
+  | setting(Text)  // What follows AT.
+  | request(obd.Request)
+  | unknown  // It gets a question mark, and keeps the connection.
+
 type Adapter {
   echoes: Bool = true,
   adds_linefeeds: Bool = false,
   adds_spaces: Bool = true,
   shows_headers: Bool = false,
   bus: Bus = :automatic,
-  last_command: Text = "AT",
+  repeatable: Command? = none,  // What a blank line would repeat.
 }
+  claim @repeatable is not some(:request(:clear_codes))
 
 pub fn handle_connection(edit connection: listener.Connection, bay: BayNumber) {
   claim never uses Workshop except [Adapter.ask_car]
@@ -54,6 +61,8 @@ fn Adapter.line_end(self) -> Text {
   if @adds_linefeeds { "\r\n" } else { "\r" }
 }
 
+// ## Commands
+
 // Returns none if the line isn't meant for an adapter at all.
 fn Adapter.respond(edit self, bay: BayNumber, line: Str) -> List<Text>? {
   // No line gets around the setting, even by changing it.
@@ -65,29 +74,19 @@ fn Adapter.respond(edit self, bay: BayNumber, line: Str) -> List<Text>? {
     if request is :clear_codes { digits.starts_with("04") and digits.size <= 3 }
   }
 
-  // An empty line repeats the last command, unless that asked to clear the codes.
   typed = line.replace(" ", "").upper_ascii()
-  command = if typed.is_empty() { copy @last_command } else { typed }
-  @last_command = command
-  if command.strip_prefix("AT") is some(setting) { return [@configure(setting)] }
-
-  // Other makes' commands.
-  if command.starts_with("ST") or command.starts_with("VT") { return ["?"] }
-
-  // Some tools begin with a line of DELs, to get a prompt without repeating a command.
-  if command.bytes.all(byte => byte == 0x7f) { return ["?"] }
-
-  bytes = try parse_request(command)
-  if bytes.is_empty() { return ["?"] }
-  request = obd.parse(bytes)
-
-  // A bare Enter would erase whatever codes have been stored since.
-  if typed.is_empty() and request is :clear_codes { return ["?"] }
-
-  if @bus is :other(_) { return ["UNABLE TO CONNECT"] }
-  messages = @ask_car(bay, request)
-  if messages.is_empty() { ["NO DATA"] } else { messages.map(message => @show(message)) }
+  command = if typed.is_empty() { @repeatable else :unknown } else { try parse_command(typed) }
+  @repeatable = if may_repeat(command) { command } else { none }
+  match command {
+    :setting(setting) => [@configure(setting)]
+    :request(_) if @bus is :other(_) => ["UNABLE TO CONNECT"]
+    :request(request) => @message_lines(@ask_car(bay, request))
+    :unknown => ["?"]
+  }
 }
+
+// If a bare Enter repeated a request to clear, it would erase the codes that were stored since.
+fn may_repeat(command: Command) -> Bool { command is not :request(:clear_codes) }
 
 fn Adapter.ask_car(self, number: BayNumber, request: obd.Request) -> List<Message> {
   // A tool that's set to another bus reads nothing from the car, and changes nothing in it.
@@ -96,13 +95,31 @@ fn Adapter.ask_car(self, number: BayNumber, request: obd.Request) -> List<Messag
   workshop.change_bay(number, bay => bay.serve_scan_tool(request))
 }
 
+// `typed` is a line that isn't blank, in upper case and without its spaces.
+fn parse_command(typed: Str) -> Command? {
+  claim if result is some(:request(:clear_codes)) { typed.starts_with("04") and typed.size <= 3 }
+
+  if typed.strip_prefix("AT") is some(setting) { return :setting(setting) }
+  if is_for_other_make(typed) or is_probe(typed) or is_lone_digit(typed) { return :unknown }
+  :request(obd.parse(try request_bytes(typed)))
+}
+
+fn is_for_other_make(typed: Str) -> Bool { typed.starts_with("ST") or typed.starts_with("VT") }
+
+// Some tools begin with a line of DELs, to get a prompt without repeating a command.
+fn is_probe(typed: Str) -> Bool { typed.bytes.all(byte => byte == 0x7f) }
+
+fn is_lone_digit(typed: Str) -> Bool { typed.size == 1 and is_hex(typed) }
+
 // An odd digit at the end says how many messages to wait for, and here there's no waiting.
-fn parse_request(digits: Str) -> List<u8>? {
+fn request_bytes(digits: Str) -> List<u8>? {
   if not is_hex(digits) { return none }
   codec.from_hex(digits.first_bytes(digits.size - digits.size % 2))
 }
 
 fn is_hex(text: Str) -> Bool { text.bytes.all(byte => byte.to_digit(16) is not none) }
+
+// ## Settings
 
 // Settings for the bus's timing and addresses, which make no difference here.
 fn is_ignored_setting(setting: Str) -> Bool {
@@ -169,6 +186,12 @@ fn Bus.description(self) -> Text {
     :this_car => "ISO 9141-2"
     :other(number) => "PROTOCOL {number}"
   }
+}
+
+// ## The car's messages
+
+fn Adapter.message_lines(self, messages: [Message]) -> List<Text> {
+  if messages.is_empty() { ["NO DATA"] } else { messages.map(message => @show(message)) }
 }
 
 fn Adapter.show(self, message: Message) -> Text {
