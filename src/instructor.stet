@@ -1,38 +1,14 @@
-// Who the instructor is, and the commands that only they may give.
-import json
+// What only the instructor may do. It all takes an Instructor, which a connection gets by signing
+// in.
 import net
-import settings
 import server/auth_throttle
 import server/config
 import ./bay { Bay, has_listed }
 import ./history { Listing }
 import ./protocol { Change, Order }
 import ./refusal { Refusal }
-import ./reports { fault_names }
-import ./self_tests { SelfTest }
+import ./reports
 import ./workshop { BayNumber, Workshop }
-
-const min_token_size = 16
-
-// The library accepts a short token, and keeps only its hash, so the sizes are checked here first.
-pub fn read_tokens() -> config.Tokens {
-  if settings.secret("INSTRUCTORS") is some(setting)
-      and tokens_in(setting.expose()).any(token => token.size < min_token_size) {
-    fail config.invalid("INSTRUCTORS", "every token has to be at least {min_token_size} bytes long")
-  }
-
-  config.tokens_from_env("INSTRUCTORS")
-}
-
-// The setting is a JSON object from tokens to names, or else NAME:TOKEN pairs with commas between.
-// What's malformed is left out, for `config.tokens_from_env` to refuse in its own words.
-fn tokens_in(setting: Str) -> List<Text> {
-  if setting.trim().starts_with("\{") {
-    json.parse(setting).root().entries().map(member => copy member.name) catch _ { [] }
-  } else {
-    setting.split(',').filter_map(pair => copy (try pair.cut(':').1))
-  }
-}
 
 // Only `sign_in` can make one.
 pub check Instructor {}
@@ -75,11 +51,9 @@ pub fn Instructor.carry_out(self, order: Order, own_bay: BayNumber?) -> List<Tex
     }
     :list_faults => {
       number = own_bay else fail Refusal.no_bay
-      workshop.read_bay(number, bay => fault_names(bay.car.engine.faults))
+      workshop.read_bay(number, bay => reports.fault_names(bay.car.engine.faults))
     }
-    :list_bays => workshop.read_bays(bays => {
-      List.filled_by(bays.size, index => "bay={index + 1} {summary(bays[index])}")
-    })
+    :list_bays => workshop.read_bays(bays => reports.bay_lines(bays))
   }
 }
 
@@ -110,16 +84,4 @@ fn apply(edit bay: Bay, change: Change) {
     :reopen => bay.reopen()
     :reset => bay.reset()
   }
-}
-
-fn summary(bay: Bay) -> Text {
-  diagnostics = bay.car.computer.diagnostics
-  codes = SelfTest.all.filter(test => diagnostics.record(test).is_open()).map(test => "{test.code}")
-  line = "faults={listed(fault_names(bay.car.engine.faults))} codes={listed(codes)}"
-  answer = bay.answer else return line
-  "{line} answer={listed(fault_names(answer.faults))} mark={answer.mark.name}"
-}
-
-fn listed(items: [Text]) -> Text {
-  if items.is_empty() { "none" } else { items.join(",") }
 }

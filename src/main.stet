@@ -14,6 +14,7 @@ import ./instructor { Instructor }
 import ./scan_tool
 import ./signals { ticks_per_second }
 import ./talk
+import ./token_setting
 import ./workshop { BayCount, BayNumber, Workshop }
 
 // Only a signed-in instructor can plant or repair a fault, erase an answer, or replace a car.
@@ -105,7 +106,7 @@ fn serve_scan_tools(address: net.Address, port: net.Port, bay: BayNumber, bay_co
 pub fn main() {
   options = cli.read<Options>("engine-computer")
   ports = if options.scan_tools is some(first) { scan_ports(first.port, options.bays) } else { [] }
-  tokens = instructor.read_tokens()
+  tokens = token_setting.read_tokens()
   policy = Policy { confirm_trips: options.confirm_trips, heal_trips: options.heal_trips }
   with Workshop = workshop.new(options.bays, policy) {
     _ = tasks.all(

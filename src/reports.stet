@@ -1,4 +1,5 @@
-// Words the answers to queries.
+// Words what the text port shows of a car, a history and the bays.
+import ./bay { Bay }
 import ./car { Car, looks_the_same }
 import ./codes { Record }
 import ./engine { Fault }
@@ -8,6 +9,8 @@ import ./protocol { Query }
 import ./reading { Reading }
 import ./self_tests { Monitor, SelfTest }
 import ./signals { ticks_per_second }
+
+// ## LIVE, TESTS and CODES
 
 pub fn answer(car: Car, query: Query) -> List<Text> {
   match query {
@@ -82,6 +85,8 @@ fn values(reading: Reading) -> Text {
   ].join(" ")
 }
 
+// ## HISTORY
+
 pub fn history_lines(listing: Listing) -> List<Text> {
   lines = listing.latest.map(entry => "{clock(entry.ticks)} {command_text(entry.command)}")
   if listing.earlier == 0 { lines } else { ["earlier={listing.earlier}"] + lines }
@@ -106,9 +111,29 @@ fn command_text(command: Command) -> Text {
   }
 }
 
+// ## BAYS and FAULTS
+
+pub fn bay_lines(bays: [Bay]) -> List<Text> {
+  List.filled_by(bays.size, index => "bay={index + 1} {bay_summary(bays[index])}")
+}
+
+fn bay_summary(bay: Bay) -> Text {
+  diagnostics = bay.car.computer.diagnostics
+  codes = SelfTest.all.filter(test => diagnostics.record(test).is_open()).map(test => "{test.code}")
+  line = "faults={comma_list(fault_names(bay.car.engine.faults))} codes={comma_list(codes)}"
+  answer = bay.answer else return line
+  "{line} answer={comma_list(fault_names(answer.faults))} mark={answer.mark.name}"
+}
+
+fn comma_list(items: [Text]) -> Text {
+  if items.is_empty() { "none" } else { items.join(",") }
+}
+
 pub fn fault_names(faults: Set<Fault>) -> List<Text> {
   Fault.all.filter(fault => faults.has(fault)).map(fault => "{fault.name}")
 }
+
+// ## Single values
 
 fn clock(ticks: Size) -> Text { "time={tenths(ticks)}s" }
 
