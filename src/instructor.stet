@@ -8,7 +8,7 @@ import ./history { Listing }
 import ./protocol { Change, Order }
 import ./refusal { Refusal }
 import ./reports
-import ./workshop { BayNumber, Workshop }
+import ./workshop { Location, Workshop }
 
 // Only `sign_in` can make one.
 pub check Instructor {}
@@ -24,7 +24,7 @@ pub fn sign_in(socket: net.Conn, token: Str, tokens: config.Tokens) -> Instructo
 pub fn Instructor.listing_in(self, bay: Bay) -> read Listing { bay.history.for_instructor() }
 
 // Returns the lines of the reply.
-pub fn Instructor.carry_out(self, order: Order, own_bay: BayNumber?) -> List<Text> {
+pub fn Instructor.carry_out(self, order: Order, location: Location) -> List<Text> {
   // An order changes the bays that it names, or else the connection's own.
   claim never uses Workshop except [
     workshop.read_bay,
@@ -37,12 +37,12 @@ pub fn Instructor.carry_out(self, order: Order, own_bay: BayNumber?) -> List<Tex
   }
 
   claim before workshop.change_bay(number, _) {
-    order is :change(_, :own_bay) and own_bay == number
+    order is :change(_, :own_bay) and location.bay == number
   }
 
   match order {
     :change(change, :own_bay) => {
-      workshop.change_bay(own_bay else fail Refusal.no_bay, bay => apply(edit bay, change))
+      workshop.change_bay(location.own_bay(), bay => apply(edit bay, change))
       []
     }
     :change(change, :bays(numbers)) => {
@@ -50,8 +50,7 @@ pub fn Instructor.carry_out(self, order: Order, own_bay: BayNumber?) -> List<Tex
       []
     }
     :list_faults => {
-      number = own_bay else fail Refusal.no_bay
-      workshop.read_bay(number, bay => reports.fault_names(bay.car.engine.faults))
+      workshop.read_bay(location.own_bay(), bay => reports.fault_names(bay.car.engine.faults))
     }
     :list_bays => workshop.read_bays(bays => reports.bay_lines(bays))
   }

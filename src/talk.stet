@@ -9,7 +9,7 @@ import ./instructor { Instructor }
 import ./protocol
 import ./refusal { Refusal }
 import ./reports
-import ./workshop { BayCount, BayNumber, Workshop }
+import ./workshop { BayCount, Location, Workshop }
 
 const max_line_size = 1_024
 const blank = ascii_set(" \t\r\u{c}")
@@ -23,9 +23,7 @@ pub const options: listener.Options = listener.Options {
 
 type Reply { text: Text, is_last: Bool = false }
 
-type Session { bay_count: BayCount, bay: BayNumber?, signed_in: Instructor? = none }
-
-fn Session.own_bay(self) -> BayNumber { @bay else fail Refusal.no_bay }
+type Session { bay_count: BayCount, location: Location, signed_in: Instructor? = none }
 
 fn Session.history_lines(self, bay: Bay) -> List<Text> {
   match @signed_in {
@@ -39,7 +37,8 @@ pub fn handle_connection(
   tokens: config.Tokens,
   bay_count: BayCount,
 ) {
-  var session = Session { bay_count, bay: if bay_count == 1 { 1 } else { none } }
+  location = Location { bay: if bay_count == 1 { 1 } else { none } }
+  var session = Session { bay_count, location }
   loop {
     blanks = idle.read_blanks(edit connection, blank, max_line_size)
     line = connection.read_line(max_line_size - blanks.size)
@@ -55,28 +54,32 @@ pub fn handle_connection(
 fn respond(line: [u8], socket: net.Conn, tokens: config.Tokens, edit session: Session) -> Reply {
   // Apart from the instructor's orders, a command reaches just the connection's own bay.
   claim never uses Workshop except [workshop.read_bay, workshop.change_bay, Instructor.carry_out]
-  claim before workshop.read_bay(number, _) { old session.bay == number }
-  claim before workshop.change_bay(number, _) { old session.bay == number }
+  claim before workshop.read_bay(number, _) { old session.location.bay == number }
+  claim before workshop.change_bay(number, _) { old session.location.bay == number }
 
   match protocol.parse(line, session.bay_count) {
     :action(action) => {
-      workshop.change_bay(session.own_bay(), bay => bay.act(action))
+      workshop.change_bay(session.location.own_bay(), bay => bay.act(action))
       accept([])
     }
     :query(query) => {
-      accept(workshop.read_bay(session.own_bay(), bay => reports.answer(bay.car, query)))
+      number = session.location.own_bay()
+      accept(workshop.read_bay(number, bay => reports.answer(bay.car, query)))
     }
-    :history => accept(workshop.read_bay(session.own_bay(), bay => session.history_lines(bay)))
+    :history => {
+      number = session.location.own_bay()
+      accept(workshop.read_bay(number, bay => session.history_lines(bay)))
+    }
     :hand_in(faults) => {
-      workshop.change_bay(session.own_bay(), bay => bay.hand_in(faults))
+      workshop.change_bay(session.location.own_bay(), bay => bay.hand_in(faults))
       accept([])
     }
     :enter_bay(number) => {
-      session.bay = number
+      session.location.bay = number
       accept([])
     }
     :show_bay => {
-      number = if session.bay is some(own) { "{own}" } else { "none" }
+      number = if session.location.bay is some(own) { "{own}" } else { "none" }
       accept(["bay={number}/{session.bay_count}"])
     }
     :sign_in(token) => {
@@ -85,7 +88,7 @@ fn respond(line: [u8], socket: net.Conn, tokens: config.Tokens, edit session: Se
     }
     :order(order) => {
       signed_in = session.signed_in else fail Refusal.forbidden
-      accept(signed_in.carry_out(order, session.bay))
+      accept(signed_in.carry_out(order, session.location))
     }
     :help => accept(protocol.help())
     :quit => Reply { ..accept([]), is_last: true }

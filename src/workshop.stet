@@ -3,11 +3,17 @@
 import shared_state { SharedState }
 import ./bay { Bay }
 import ./codes { Policy }
+import ./refusal { Refusal }
 
 const max_bays = 40
 
 pub type BayCount = Int where 1 <= it <= max_bays
 pub type BayNumber = Int where 1 <= it <= max_bays
+
+// The bay that a connection is in, if it's in one.
+pub data Location { bay: BayNumber? }
+
+pub fn Location.own_bay(self) -> BayNumber { @bay else fail Refusal.no_bay }
 
 pub shared port Workshop = SharedState<List<Bay>>
 
