@@ -36,6 +36,14 @@ data Options is cli.Cli {
   stepped: Bool,                 // let time pass only when a client sends WAIT
 }
 
+// These govern the text port and the scan tools' ports alike. The text port has the longer lines.
+const listener_options: listener.Options = listener.Options {
+  idle_timeout: 1h,  // A student may think for a long time between commands.
+  files_per_connection: 0,
+  shutdown_timeout: 4s,
+  limits: tasks.Limits { cpu: :per_slice(10s), memory: (1 << 20) + 16 * talk.max_line_size },
+}
+
 // Ticks are due at fixed times, so that one which runs late doesn't slow the cars down.
 fn follow_real_time() {
   var due = Clock.monotonic()
@@ -57,7 +65,7 @@ fn serve_people(
   has_listened = listener.serve(
     address.host,
     address.port,
-    talk.options,
+    listener_options,
     port => Console.line("listening on {address.line_with_port(port)}"),
     connection => talk.handle_connection(edit connection, tokens, bay_count),
     talk.send_goodbye,
@@ -79,9 +87,9 @@ fn scan_ports(first: net.Port, bay_count: BayCount) -> List<(BayNumber, net.Port
 // Left alone, every port gets an equal share of the connections that fit, which with many bays may
 // be too few for the students. So the scan tools' ports split the half that a single one gets.
 fn scan_options(bay_count: BayCount) -> listener.Options {
-  if bay_count == 1 { return talk.options }
-  share = talk.options.effective_max_connections() / (2 * bay_count)
-  listener.Options { ..talk.options, max_connections: max(share, 1) }
+  if bay_count == 1 { return listener_options }
+  share = listener_options.effective_max_connections() / (2 * bay_count)
+  listener.Options { ..listener_options, max_connections: max(share, 1) }
 }
 
 fn serve_scan_tools(address: net.Address, port: net.Port, bay: BayNumber, bay_count: BayCount) {

@@ -1,6 +1,6 @@
-// Handles one connection. Each request gets any number of lines, and then OK or ERR.
+// Handles one connection to the text port. Each request gets any number of lines, and then OK or
+// ERR.
 import net
-import tasks
 import server/config
 import server/listener
 import ./bay { Bay }
@@ -11,15 +11,8 @@ import ./refusal { Refusal }
 import ./reports
 import ./workshop { BayCount, Location, Workshop }
 
-const max_line_size = 1_024
+pub const max_line_size = 1_024
 const blank = ascii_set(" \t\r\u{c}")
-
-pub const options: listener.Options = listener.Options {
-  idle_timeout: 1h,  // A student may think for a long time between commands.
-  files_per_connection: 0,
-  shutdown_timeout: 4s,
-  limits: tasks.Limits { cpu: :per_slice(10s), memory: (1 << 20) + 16 * max_line_size },
-}
 
 type Reply { text: Text, is_last: Bool = false }
 
