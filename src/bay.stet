@@ -65,7 +65,7 @@ pub fn Bay.serve_scan_tool(edit self, request: obd.Request) -> List<obd.Message>
   }
 
   if request is :clear_codes { @history.add(@entry_for(:clear_by_scan_tool)) }
-  obd.answer(edit @car, request)
+  obd.respond(edit @car, request)
 }
 
 pub fn Bay.hand_in(edit self, faults: Set<Fault>) {

@@ -96,7 +96,7 @@ pub spec fn is_cleared(before: Car, after: Car) -> Bool {
       and monitor.ticks == 0
       and record.code is none
       and record.this_trip is none
-      and record.history.size == 0
+      and record.verdicts.size == 0
       and record.policy == before.computer.diagnostics.record(test).policy
   }
 }

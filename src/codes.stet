@@ -8,7 +8,7 @@ pub data Policy { confirm_trips: TripCount, heal_trips: TripCount }
 
 pub type Verdict = passed | failed
 
-// A pending code is only a suspicion. A healed one stays as history until the codes are cleared.
+// A pending code is only a suspicion. A healed one is kept until the codes are cleared.
 pub type Status = pending | confirmed | healed
 
 pub data Code {
@@ -24,37 +24,37 @@ pub type Record {
   pub readonly code: Code? = none,
   pub readonly this_trip: Verdict? = none,
   // The verdict of each qualifying trip that has ended.
-  pub readonly history: ProofOnly<List<Verdict>> = proof_only([]),
+  pub readonly verdicts: ProofOnly<List<Verdict>> = proof_only([]),
 }
   claim if @this_trip == :failed { @code is some(code) and code.status is not :healed }
 
   // The count in a code is always the true length of the current run of trips.
   claim match @code {
-    none => streak(@history, :failed) == 0
+    none => streak(@verdicts, :failed) == 0
     some(code) => match code.status {
-      :pending => code.trips == streak(@history, :failed) and code.trips < @policy.confirm_trips
-      :confirmed => code.trips == streak(@history, :passed) and code.trips < @policy.heal_trips
-      :healed => code.trips == 0 and streak(@history, :failed) == 0
+      :pending => code.trips == streak(@verdicts, :failed) and code.trips < @policy.confirm_trips
+      :confirmed => code.trips == streak(@verdicts, :passed) and code.trips < @policy.heal_trips
+      :healed => code.trips == 0 and streak(@verdicts, :failed) == 0
     }
   }
 
   // Only a fault that once failed enough trips in a row is ever confirmed or healed, and the code
   // of one that did is never lost.
   claim if @code is some(code) and code.status is not :pending { code.was_ever_confirmed }
-  claim (@code?.was_ever_confirmed == true) == once_failed(@history, @policy.confirm_trips)
+  claim (@code?.was_ever_confirmed == true) == once_failed(@verdicts, @policy.confirm_trips)
 
 // How many of the latest trips in a row had this verdict.
-pub spec fn streak(history: [Verdict], verdict: Verdict) -> Int {
+pub spec fn streak(verdicts: [Verdict], verdict: Verdict) -> Int {
   claim result >= 0
 
-  if history.last() != verdict { return 0 }
-  1 + streak(history[..history.size - 1], verdict)
+  if verdicts.last() != verdict { return 0 }
+  1 + streak(verdicts[..verdicts.size - 1], verdict)
 }
 
 // Whether this many trips in a row have failed, at any point.
-pub spec fn once_failed(history: [Verdict], trips: Int) -> Bool {
-  if history.size == 0 { return false }
-  streak(history, :failed) >= trips or once_failed(history[..history.size - 1], trips)
+pub spec fn once_failed(verdicts: [Verdict], trips: Int) -> Bool {
+  if verdicts.size == 0 { return false }
+  streak(verdicts, :failed) >= trips or once_failed(verdicts[..verdicts.size - 1], trips)
 }
 
 pub fn Record.new(policy: Policy) -> Record { Record { policy } }
@@ -91,7 +91,7 @@ pub spec fn has_noted(before: Record, after: Record, verdict: Verdict, now: Read
 // During a trip nothing is confirmed or healed, and no verdict is forgotten. All that can happen to
 // a code is that a failure makes it pending, and an old code keeps the snapshot that it has.
 pub spec fn is_same_trip(before: Record, after: Record) -> Bool {
-  if after.history != before.history or after.policy != before.policy { return false }
+  if after.verdicts != before.verdicts or after.policy != before.policy { return false }
   if before.this_trip is not none and after.this_trip is none { return false }
   if before.this_trip == :failed and after.this_trip != :failed { return false }
   if before.is_open() or after.this_trip != :failed { return after.code == before.code }
@@ -111,7 +111,7 @@ pub fn Record.end_trip(edit self, is_trusted: Bool) {
 
   verdict = @this_trip.take() else return
   if not is_trusted { return }
-  @history = proof_only(@history + [verdict])
+  @verdicts = proof_only(@verdicts + [verdict])
   if @code is some(code) { @code = after_trip(code, verdict, @policy) }
 }
 
@@ -121,24 +121,24 @@ pub spec fn follows_trip_rule(before: Record, after: Record, is_trusted: Bool) -
   if after.this_trip is not none or after.policy != before.policy { return false }
   if after.code is some(code) and before.code?.first_seen != code.first_seen { return false }
   if not is_trusted or before.this_trip is none {
-    return after.history == before.history and after.code == before.code
+    return after.verdicts == before.verdicts and after.code == before.code
   }
 
-  (before.this_trip is some(verdict) and after.history == before.history + [verdict])
-    and after.code?.status == status_due(before.is_confirmed(), after.history, after.policy)
+  (before.this_trip is some(verdict) and after.verdicts == before.verdicts + [verdict])
+    and after.code?.status == status_due(before.is_confirmed(), after.verdicts, after.policy)
 }
 
 // A fault is confirmed exactly when enough qualifying trips in a row have failed, and healed
 // exactly when enough have passed. Only a passing trip drops a code, and only one that was never
 // confirmed.
-pub spec fn status_due(was_confirmed: Bool, history: [Verdict], policy: Policy) -> Status? {
+pub spec fn status_due(was_confirmed: Bool, verdicts: [Verdict], policy: Policy) -> Status? {
   if was_confirmed {
-    return if streak(history, :passed) >= policy.heal_trips { :healed } else { :confirmed }
+    return if streak(verdicts, :passed) >= policy.heal_trips { :healed } else { :confirmed }
   }
 
-  if streak(history, :failed) >= policy.confirm_trips { return :confirmed }
-  if history.last() == :failed { return :pending }
-  if once_failed(history, policy.confirm_trips) { :healed } else { none }
+  if streak(verdicts, :failed) >= policy.confirm_trips { return :confirmed }
+  if verdicts.last() == :failed { return :pending }
+  if once_failed(verdicts, policy.confirm_trips) { :healed } else { none }
 }
 
 fn after_trip(code: Code, verdict: Verdict, policy: Policy) -> Code? {

@@ -8,7 +8,7 @@ import ./reading { Reading }
 import ./self_tests { SelfTest }
 import ./signals { degree }
 
-// At most seven bytes, as on an ISO 9141 line. An answer is any number of these.
+// At most seven bytes, as on an ISO 9141 line. A response is any number of these.
 pub type Message = List<u8>
 
 // A PID is the standard number of a value.
@@ -36,7 +36,7 @@ pub fn parse(bytes: [u8]) -> Request {
 }
 
 // A request that the computer doesn't support gets no messages.
-pub fn answer(edit car: Car, request: Request) -> List<Message> {
+pub fn respond(edit car: Car, request: Request) -> List<Message> {
   // No request but one to clear the codes changes anything.
   claim if request is :clear_codes { is_cleared(old car, car) } else { identical(car, old car) }
 
@@ -64,7 +64,7 @@ pub fn hides_faults(take a: Car, take b: Car, request: Request) -> Bool {
 
   claim result
 
-  answer(edit a, request) == answer(edit b, request)
+  respond(edit a, request) == respond(edit b, request)
 }
 
 // ## Values

@@ -10,7 +10,7 @@ fn running_car() -> Car {
 
 fn Car.ask(edit self, request: Str) -> Text {
   bytes = codec.from_hex(request) else panic("a request is in hex")
-  answer(edit self, parse(bytes)).map(message => codec.hex(message)).join(" ")
+  respond(edit self, parse(bytes)).map(message => codec.hex(message)).join(" ")
 }
 
 test "live values use the standard's units" {
@@ -83,5 +83,5 @@ test "four codes take two messages, and their frames are in the order they were 
 
 test "no request gets an overlong message" (request: List<u8>) {
   var car = running_car()
-  expect answer(edit car, parse(request)).all(message => message.size <= 7)
+  expect respond(edit car, parse(request)).all(message => message.size <= 7)
 }

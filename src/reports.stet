@@ -12,7 +12,7 @@ import ./signals { ticks_per_second }
 
 // ## LIVE, TESTS and CODES
 
-pub fn answer(car: Car, query: Query) -> List<Text> {
+pub fn query_lines(car: Car, query: Query) -> List<Text> {
   match query {
     :live => [values(car.reading())]
     :tests => SelfTest.all.map(test => test_line(car, test))
@@ -24,7 +24,7 @@ pub fn answer(car: Car, query: Query) -> List<Text> {
 pub proof fn hides_faults(a: Car, b: Car, query: Query) {
   require looks_the_same(a, b)
 
-  claim answer(a, query) == answer(b, query)
+  claim query_lines(a, query) == query_lines(b, query)
 }
 
 fn test_line(car: Car, test: SelfTest) -> Text {

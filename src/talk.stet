@@ -57,7 +57,7 @@ fn respond(line: [u8], socket: net.Conn, tokens: config.Tokens, edit session: Se
     }
     :query(query) => {
       number = session.location.own_bay()
-      accept(workshop.read_bay(number, bay => reports.answer(bay.car, query)))
+      accept(workshop.read_bay(number, bay => reports.query_lines(bay.car, query)))
     }
     :history => {
       number = session.location.own_bay()
