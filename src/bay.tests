@@ -1,3 +1,5 @@
+import ./car_helpers { usual_policy }
+
 fn faults_in(bits: Int) -> Set<Fault> {
   Set.of(Fault.all.filter(fault => (bits >> Int(fault)) % 2 == 1))
 }
@@ -5,7 +7,7 @@ fn faults_in(bits: Int) -> Set<Fault> {
 test "of all the answers to any mix of faults, just that mix is right" {
   for planted in 0..64 {
     for named in 0..64 {
-      var bay = Bay(Policy { confirm_trips: 2, heal_trips: 3 })
+      var bay = Bay(usual_policy)
       for fault in Fault.all.reversed() {
         if faults_in(planted).has(fault) { bay.plant(fault) }
       }

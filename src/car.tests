@@ -1,21 +1,13 @@
 // Drives the whole car, without a server around it.
+import ./car_helpers { new_car, one_trip_policy, test_for, warm_car }
 import ./codes { Status, Verdict }
 import ./diagnostics { Activity }
 import ./signals { Sensors }
 
-fn new_car() -> Car { Car(Policy { confirm_trips: 2, heal_trips: 3 }) }
-
-fn warm_car() -> Car {
-  var car = new_car()
-  car.start()
-  car.wait(180)
-  car
-}
-
-// The readings at each tick of the next twenty seconds.
-fn Car.record(edit self) -> List<Reading> {
+// Lets this many seconds pass, and returns the reading at each tick.
+fn Car.wait_and_sample(edit self, seconds: WaitSeconds) -> List<Reading> {
   var readings = List<Reading>()
-  for _ in 0..20 * ticks_per_second {
+  for _ in 0..seconds * ticks_per_second {
     @tick()
     readings.push(@reading())
   }
@@ -44,7 +36,7 @@ test "a healthy engine needs no correction, and its sensor swings fully and ofte
   var car = warm_car()
   car.drive(each(0, 30, 80, 180))
   car.wait(30)
-  readings = car.record()
+  readings = car.wait_and_sample(20)
   expect_average_trim(readings, 0)
   expect 14 <= switches(readings) <= 15
   voltages = readings.map(reading => reading.sensors.oxygen)
@@ -70,14 +62,14 @@ test "an air leak needs much more fuel at idle, and little more at higher speeds
   car.drive(speed)
   if speed == 0 { car.rev(rpm) }
   car.wait(60)
-  expect_average_trim(car.record(), trim)
+  expect_average_trim(car.wait_and_sample(20), trim)
 }
 
 test "a lazy sensor switches slowly, so the trim overshoots both ways" {
   var car = warm_car()
   car.plant(:lazy_sensor)
   car.wait(60)
-  readings = car.record()
+  readings = car.wait_and_sample(20)
   expect 1 <= switches(readings) <= 5
   expect readings.any(reading => reading.short_trim > 50)
   expect readings.any(reading => reading.short_trim < -50)
@@ -87,7 +79,7 @@ test "a misfire makes the idle rough, and fools the sensor into asking for fuel"
   var car = warm_car()
   car.plant(:misfire_3)
   car.wait(60)
-  readings = car.record()
+  readings = car.wait_and_sample(20)
   expect Set.of(readings.map(reading => reading.sensors.rpm)) == Set.of([700, 800])
   expect_average_trim(readings, 110)
 }
@@ -99,7 +91,7 @@ test "the trims settle again after a repair" {
   car.wait(60)
   car.repair(fault)
   car.wait(60)
-  expect_average_trim(car.record(), 0)
+  expect_average_trim(car.wait_and_sample(20), 0)
   expect car.reading().long_trim.abs() <= 20
 }
 
@@ -193,15 +185,6 @@ test "a run doesn't carry over into the next trip, or go on while the car slows"
   expect car.verdict(:misfire_1) is none
 }
 
-table test_for(fault: Fault) -> SelfTest {
-  :air_leak    => :fuel_system
-  :lazy_sensor => :oxygen_sensor
-  :misfire_1   => :misfire_1
-  :misfire_2   => :misfire_2
-  :misfire_3   => :misfire_3
-  :misfire_4   => :misfire_4
-}
-
 // Meets every test's conditions, and ends parked with the engine running.
 fn Car.drive_cycle(edit self) {
   @drive(80)
@@ -274,7 +257,7 @@ test "one long trip doesn't confirm a fault, and nor does stopping twice" {
 
 // A parked car whose leak has been confirmed, and which one passing trip would heal.
 fn car_with_confirmed_leak() -> Car {
-  var car = Car(Policy { confirm_trips: 1, heal_trips: 1 })
+  var car = Car(one_trip_policy)
   car.plant(:air_leak)
   car.start()
   car.wait(240)
@@ -337,7 +320,7 @@ test "a repaired leak passes its first run, even with a lazy sensor" {
 }
 
 test "a run whose trims average just over 21% fails" {
-  var car = Car(Policy { confirm_trips: 1, heal_trips: 1 })
+  var car = Car(one_trip_policy)
   car.plant(:air_leak)
   car.start()
   car.wait(240)
@@ -443,13 +426,14 @@ test "the fan, the lamp and extra fuel each show in the live values" {
   expect car.reading().is_lamp_on and not car.reading().is_fan_on
   car.actuate(:enrich)
   car.wait(1)
-  expect car.record()[..89].all(now => now.sensors.oxygen == 800 and not now.is_closed_loop)
+  expect car.wait_and_sample(20)[..89]
+    .all(now => now.sensors.oxygen == 800 and not now.is_closed_loop)
 }
 
 test "the computer runs the fan to keep a parked engine from overheating" {
   var car = warm_car()
   for _ in 0..30 {
-    expect car.record().all(now => now.sensors.coolant <= 10_100)
+    expect car.wait_and_sample(20).all(now => now.sensors.coolant <= 10_100)
   }
 }
 
@@ -457,7 +441,7 @@ test "cutting a misfiring cylinder smooths the idle, and cutting another stalls 
   var car = warm_car()
   car.plant(:misfire_2)
   car.actuate(:injector_2)
-  expect car.record()[..100].all(now => now.sensors.rpm == 700)
+  expect car.wait_and_sample(20)[..100].all(now => now.sensors.rpm == 700)
 
   car.actuate(:injector_3)
   car.wait(3)

@@ -1,8 +1,7 @@
 import ./car { Car }
+import ./car_helpers { one_trip_policy }
 
-fn at(ticks: Size) -> Reading {
-  Reading { ..Car(Policy { confirm_trips: 1, heal_trips: 1 }).reading(), ticks }
-}
+fn at(ticks: Size) -> Reading { Reading { ..Car(one_trip_policy).reading(), ticks } }
 
 // Takes a trip for each letter: f fails, p passes, F fails on a suspect sensor's word, and -
 // doesn't run the test. A reading's time is its trip's position.

@@ -1,10 +1,14 @@
 // Whole lessons with commands in any order, checked for the harms that must never happen.
 import ./actuators { Actuator }
 import ./car { Car }
-import ./codes { Policy, Verdict }
+import ./car_helpers { cause_of, one_trip_policy, warm_car }
+import ./codes { Verdict }
 import ./engine { Fault }
 import ./self_tests { SelfTest }
 import ./signals { Rpm, Speed }
+
+// After this long at idle, the fuel test has finished one run and is partway through the next.
+const warm_up_seconds = 150
 
 type Seconds = Int where 1 <= it <= 40
 
@@ -39,34 +43,18 @@ fn take_step(edit car: Car, step: Step) {
   }
 }
 
-table cause_of(test: SelfTest) -> Fault {
-  :misfire_1     => :misfire_1
-  :misfire_2     => :misfire_2
-  :misfire_3     => :misfire_3
-  :misfire_4     => :misfire_4
-  :oxygen_sensor => :lazy_sensor
-  :fuel_system   => :air_leak
-}
-
 fn expect_no_false_blame(car: Car, ever_planted: Set<Fault>) {
   for test in SelfTest.all {
     expect car.computer.diagnostics.record(test).code is none or ever_planted.has(cause_of(test))
   }
 }
 
-fn warm_car(speed: Speed) -> Car {
-  var car = Car(Policy { confirm_trips: 2, heal_trips: 3 })
-  car.start()
-  car.drive(speed)
-  car.wait(150)
-  car
-}
-
 test "the computer never blames a fault that wasn't planted" (
   is_cruising: Bool,
   steps: List<Step>,
 ) {
-  var car = warm_car(if is_cruising { 80 } else { 0 }), ever_planted = Set<Fault>()
+  var car = warm_car(if is_cruising { 80 } else { 0 }, warm_up_seconds)
+  var ever_planted = Set<Fault>()
   for step in steps {
     if step is :plant(fault) { ever_planted.add(fault) }
     take_step(edit car, step) catch _ {}  // A refusal is as good an answer as any.
@@ -80,7 +68,7 @@ test "the computer never blames a fault that wasn't planted" (
 // Four misfires mislead the oxygen sensor the most. They race with the tests that read it.
 test "misfires that come and go at any point of a run set only their own codes" {
   misfires = [Fault.misfire_1, :misfire_2, :misfire_3, :misfire_4]
-  start = warm_car(each(0, 50, 100))
+  start = warm_car(each(0, 50, 100), warm_up_seconds)
   for delay in 0..200 by 7 {
     for duration in [3, 10, 50, 300] {
       var car = copy start
@@ -95,7 +83,7 @@ test "misfires that come and go at any point of a run set only their own codes" 
 }
 
 test "after any lesson, a student can still find the fault" (steps: List<Step>, fault: Fault) {
-  var car = warm_car(0)
+  var car = warm_car(0, warm_up_seconds)
   for step in steps {
     take_step(edit car, step) catch _ {}
   }
@@ -161,9 +149,9 @@ fn take_leg(edit car: Car, leg: Leg) {
 
 // With this policy, one wrong verdict is enough to confirm or heal a code.
 fn impatient_car() -> Car {
-  var car = Car(Policy { confirm_trips: 1, heal_trips: 1 })
+  var car = Car(one_trip_policy)
   car.start()
-  car.wait(150)
+  car.wait(warm_up_seconds)
   car.stop()
   car
 }

@@ -1,9 +1,9 @@
 // The expected bytes are worked out by hand from the standard's formulas.
-import ./codes { Policy }
+import ./car_helpers { new_car }
 import ./engine { Fault }
 
 fn running_car() -> Car {
-  var car = Car(Policy { confirm_trips: 2, heal_trips: 3 })
+  var car = new_car()
   car.start()
   car
 }

@@ -1,5 +1,5 @@
 import ./car { Car }
-import ./codes { Policy }
+import ./car_helpers { one_trip_policy }
 import ./fuel { Trim }
 import ./signals { Millivolts, Sensors }
 
@@ -11,7 +11,7 @@ type Samples = List<Sample> where 1 <= it.size <= 12
 // A run that repeats these samples. Its sensor switches on every tick, and it ends with no trims,
 // so that even the fuel test has a verdict.
 fn run_of(samples: [Sample], ticks: Size) -> List<Reading> {
-  at_rest = Car(Policy { confirm_trips: 1, heal_trips: 1 }).reading()
+  at_rest = Car(one_trip_policy).reading()
   List.filled_by(ticks, tick => {
     Sample { short_trim, long_trim, oxygen_change, missed } = samples[tick % samples.size]
     oxygen = if tick % 2 == 0 { 100 } else { 800 }
