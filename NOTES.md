@@ -70,9 +70,7 @@ The rules about a car hold in every bay.
   way then counts only what comes after.
 
 ### Bays, faults and answers
-- Each bay has one car, which everyone in that bay shares. Each start of the server is a new lesson,
-  with cold and healthy cars, no codes and no answers.
-- Any connection may move to any bay, and hand in that bay's answer.
+- Each start of the server is a new lesson, with cold and healthy cars and no codes.
 - Several faults can be planted at once. Planting one twice, or repairing one that isn't there,
   doesn't change the car.
 - `RESET` works even while the car moves, and starts the bay's clock again from 0. Students and scan

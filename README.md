@@ -1,17 +1,25 @@
 # Teaching Engine Computer
 
-A simulated car and its engine computer, for automotive students to diagnose over TCP. The
-instructor plants an air leak, a lazy oxygen sensor or a misfire. The students drive the car, read
-live values and command actuators, while the computer corrects its fuel mixture, runs its self-tests
-and matures its suspicions into fault codes. Each team can have a bay with its own car, and hand in
-a diagnosis to be marked.
+This program lets automotive students practice finding engine faults without a real car. It's a TCP
+server that simulates a car and its engine computer. The instructor plants an air leak, a lazy oxygen
+sensor or a misfire. The students drive the car, read its live values and fault codes, and switch its
+parts on or off to find the cause. Each team can have a *bay* with its own car, and hand in a
+diagnosis to be marked.
+
+- A *trip* lasts from starting the engine until it's switched off or stalls.
+- A *trim* is the percentage of fuel that the computer adds or takes away to keep the mixture right.
+  The short-term trim follows the oxygen sensor, and the long-term trim learns what's always needed.
+- A *self-test* is a check that the computer runs on one part of the engine whenever the driving
+  conditions allow. One failure stores a fault code, and several failing trips in a row confirm it.
 
 ## Running it
+
+Build the server, make a token for an instructor named pat, and start it:
 
     stet build
     export INSTRUCTORS=pat:$(openssl rand -hex 16)
     echo $INSTRUCTORS
-    tmp/main --listen 127.0.0.1:7000 --scan-tools 127.0.0.1:35000
+    tmp/main --listen 127.0.0.1:7000 --scan-tools 127.0.0.1:35000 --stepped
 
 The instructor's token is the part after the colon. If any token is under 16 bytes, the server exits
 with 2 before it listens. For a classroom, listen on an address that the students can reach. Students
@@ -28,9 +36,16 @@ don't sign in, and nothing is encrypted, so keep to a network you trust.
 
 ## A lesson
 
-Connect with any line-based client, such as `nc 127.0.0.1 7000`. Each command gets any number of
-lines and then `OK`, or else `ERR reason: explanation`. The instructor sends `INSTRUCTOR` and the
-token, and then `PLANT air_leak`. A student then sees this, with `--stepped` and without the OKs:
+Start the server as above. Everyone connects with a line-based client, such as `nc 127.0.0.1 7000`.
+Each command gets any number of lines and then `OK`, or else `ERR reason: explanation`. In these
+examples, you type what follows `>`, and the OKs are left out.
+
+The instructor signs in, with the real token in place of `TOKEN`, and plants a fault:
+
+    > INSTRUCTOR TOKEN
+    > PLANT air_leak
+
+On another connection, a student warms the engine, compares two speeds and takes a second trip:
 
     > START
     > WAIT 180
@@ -48,7 +63,18 @@ token, and then `PLANT air_leak`. A student then sees this, with `--stepped` and
     P0171 status=confirmed passed_trips=0/3 meaning="mixture too lean"
       first_seen time=144.9s speed=0km/h rpm=800 load=20% coolant=77.9C airflow=2.4g/s oxygen=100mV loop=closed short_trim=+8.0% long_trim=+25.0% fan=off lamp=off actuator=none
 
-The trims add a third more fuel at idle, but much less at 2500 rpm, which is the mark of a leak.
+The trims add a third more fuel at idle, but much less at 2500 rpm, which is the sign of a leak. The
+student hands that in:
+
+    > ANSWER air_leak
+
+The instructor reads the mark and disconnects, and can then stop the server with Ctrl-C:
+
+    > BAYS
+    bay=1 faults=air_leak codes=P0171 answer=air_leak mark=right
+    > QUIT
+
+## The commands
 
 | Command | What it does |
 |-|-|
@@ -74,12 +100,17 @@ The trims add a third more fuel at idle, but much less at 2500 rpm, which is the
 
 ## A class
 
-With `--bays 3`, there are three cars. A connection begins in no bay, and a command about a car gets
-`ERR no_bay` until it has chosen one. Several connections can share a bay.
+To give three teams a car each, set `INSTRUCTORS` as above and start the server like this:
+
+    tmp/main --listen 127.0.0.1:7000 --scan-tools 127.0.0.1:35000 --stepped --bays 3
+
+A connection begins in no bay, and a command about a car gets `ERR no_bay` until it has chosen one.
+Several connections can share a bay.
 
 `PLANT`, `REPAIR`, `REOPEN` and `RESET` may end with bay numbers, or with `all`, and then act on just
 those bays. So the instructor signs in and sets the faults:
 
+    > INSTRUCTOR TOKEN
     > PLANT misfire_3 all
     > REPAIR misfire_3 1
     > PLANT air_leak 2
@@ -105,6 +136,18 @@ keeps its mark, so the instructor can send `REPAIR misfire_3 3` and let that tea
 
 If an answer was sent to the wrong bay, or before the faults were planted, `REOPEN 2` erases bay 2's
 answer and mark. The team keeps its car as it was, and can answer once more.
+
+## Limits to know before a class
+
+- Answers, marks and histories aren't saved. Copy what you need from `BAYS` and `HISTORY` before you
+  stop the server or send `RESET`.
+- An instructor stays signed in until the connection closes, so send `QUIT` before you leave a bench.
+- A mistyped command word disconnects. The car is kept, but you have to choose the bay again, and an
+  instructor has to sign in again.
+- Anyone may enter any bay, use up its one answer or read its history. Anyone may also push lines out
+  of that history by sending 100 commands, including an `ANSWER` line. No line says who sent it.
+- One machine can take all of a port's connections, so connect before the students do. A connection
+  is closed after an hour of silence.
 
 ## A car's history
 
