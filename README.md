@@ -222,89 +222,76 @@ The settings that make no difference here get `OK` in just these forms, with cas
 
 Any other line that begins like one of them, such as `AT START`, gets `?` and changes no setting.
 
-## What's proved
+## What's proved and what's only tested
 
-Each rule is proved of the code that carries it out. The way there and back is only tested: reading a
-line, signing the instructor in, passing the command to the right rule and the right bay, and wording
-the reply. No proof says how long a reply takes.
+A proof covers every input, and a test covers those that it tries. Each proved rule is proved of the
+code that carries it out. The way there and back is only tested: reading a line, signing in, passing
+the command to the right rule and bay, and wording the reply. No proof says how long a reply takes.
 
-Of the bays:
+### Codes follow the set numbers of trips
 
-- A student's command changes no bay but the one that the student is in, and a scan tool none but its
-  port's. `PLANT`, `REPAIR`, `REOPEN` and `RESET` change no bay but those that they name, or the
-  instructor's own if they name none.
-- An answer is accepted if the bay has none, and otherwise gets `ERR answered`, whatever the faults
-  and the mark are. Answering leaves the car as it was.
-- An answer is marked right exactly if it names all the faults that are planted then, and no other.
-  A later `ANSWER`, `PLANT` or `REPAIR` changes neither the answer nor its mark.
-- `REOPEN` leaves a bay with no answer, and its car as it was. Only the instructor can reopen a bay.
-- `RESET` leaves a bay with no answer and a new car, which needs as many trips to confirm and heal a
-  fault as the old one. Only the instructor can reset a bay, and no other command makes a new car.
+It's proved that a fault is confirmed exactly when the set number of qualifying trips in a row have
+failed, and healed exactly when the set number have passed. Nothing changes those numbers. `STOP` or
+a stall counts one trip, and no verdict or unfinished run carries into the next. `WAIT` does just
+what that much time would. A trip confirms, heals and drops nothing until it ends, or if it doesn't
+qualify. A code that was never confirmed is dropped by a qualifying trip that passes, and only
+clearing erases any other. A code's snapshot stays the reading on which its test first failed.
 
-Of a bay's history:
+The lamp is only tested, and so is that a snapshot matches what `LIVE` showed.
 
-- A student's command that the car accepts, a scan tool's clearing, an accepted `ANSWER`, `PLANT`,
-  `REPAIR` and `REOPEN` each add one line at the end, with the clock from just before. A command that
-  the car refuses adds none, and nor does a refused `ANSWER` or a scan tool's other requests. `RESET`
-  empties the history.
-- The latest 100 lines are kept in the order they were added, with an exact count of the rest.
-- Students' history is what it would be without the `PLANT`, `REPAIR`, `ANSWER` and `REOPEN` lines,
-  and so is its count. Only the instructor can read those lines.
+### The computer finds the planted fault
 
-Of each car, until `RESET` replaces it:
+It's proved that a self-test runs exactly while the sensors show its conditions, no code suspends it,
+and no actuator test but the fan or the lamp is under way. It has a verdict only after an unbroken
+run, and fails exactly on the scores in the table. Every finished misfire or sensor run has a verdict.
 
-- When a trip ends, a fault is confirmed exactly if the set number of qualifying trips in a row have
-  failed, and a confirmed one is healed exactly if the set number have passed. Nothing changes the
-  set numbers.
-- A trip that doesn't qualify confirms, heals and drops nothing, though a failure during it still
-  stores a pending code.
-- A code that has never been confirmed is dropped exactly when a qualifying trip passes, or the codes
-  are cleared. Only a code that has been confirmed can heal, and only clearing erases it.
-- `STOP` counts exactly one trip, and so does a stall. Until a trip ends, time confirms, heals and
-  drops nothing, and `WAIT` does just what that much time would. No verdict or unfinished run counts
-  toward the next trip.
-- Clearing, from either port, marks every self-test as not yet run, erases every code and repairs
-  nothing. No other request from a scan tool changes the car, and nor does a student's command that
-  the car refuses.
-- While a scan tool is set to another bus, nothing that it sends reads or changes the car.
-- A scan tool clears the codes only by a line that itself is `04`, with at most one more character
-  besides blanks. So a blank line never does.
-- Nothing but `PLANT` and `REPAIR` changes the faults, and only the instructor can use those.
-- An actuator test is refused exactly when it cuts the pump or an injector and the car is moving or
-  about to. No such test is ever under way while the car moves, and the engine never stalls on the
-  road.
-- A self-test runs exactly while the sensors show the conditions in the table of self-tests, no code
-  suspends it, and no actuator test is under way but the fan or the lamp.
-- A self-test has a verdict only after an unbroken run as long as the table says, and fails exactly
-  if its score is one that the table says it fails on. Every finished run of a misfire or sensor test
-  has a verdict.
-- A code's snapshot is the reading on which its test first failed, and stays the same for as long as
-  the code is kept.
-- Two cars with the same sensor readings, whose computers remember the same things, give the same
-  answers to `LIVE`, `TESTS`, `CODES` and a scan tool, whatever faults are planted.
-- Until time passes, planting a fault doesn't change whether or why the car refuses the next command.
-  After that it can, as when a misfire helps to stall the engine.
+It's only tested that every mix of faults is found, that nothing else is blamed, and that no code
+heals on a trip that had its fault throughout. The engine, its sensors, the trims, the scores and
+which fuel runs have a verdict are only tested too.
 
-## What's only tested
+### Clearing never repairs a fault
 
-- That a run's score is the average of its readings, and which finished runs of the fuel test have a
-  verdict.
-- That every mix of planted faults is found and nothing else is blamed, and that no code heals on a
-  trip that had its fault planted throughout. Random lessons try these too.
-- The engine's behavior, its sensors, the fuel correction and the lamp.
-- That the options set the numbers of trips and bays and each bay's port, that every car follows
-  real time, and that a shutdown waits only for requests that have begun.
-- That a token of under 16 bytes stops the server from starting, in any form of `INSTRUCTORS`.
-- Which bay a connection is in, that it's shown that bay's car, that an order reaches every bay that
-  it names, what `BAYS` shows, and which refusal wins. Random classes also check that nothing done to
-  one bay changes what another is told, and that an answer stays until `REOPEN` or `RESET`.
-- That no reply to a student gives away the mark, or which faults were handed in.
-- How `HISTORY` words its lines, that asking for it changes nothing, that nothing else is listed, and
-  that commands which are sent at once are listed in the order in which they acted.
-- Which setting each `ATSP`, `ATTP` or reset chooses, what a tool is then told, and that one tool's
-  setting makes no difference to anyone else.
-- Which other `AT` commands get `OK`, and what a blank line gets.
-- Both protocols: that each line is parsed and reaches the right rule, that a garbled one clears
-  nothing, that the replies show the right values, that a snapshot matches what `LIVE` showed,
-  signing in, and that students can't list the faults or learn them from any other reply before the
-  engine has run.
+It's proved that clearing, from either port, erases every code, marks every self-test as not yet run
+and repairs nothing. A scan tool clears only by a line that itself is `04`, with at most one more
+character besides blanks, and none of its other requests changes the car. While it's set to another
+bus, it neither reads nor changes the car.
+
+What each `AT` command sets, and what a blank or garbled line gets, is only tested.
+
+### The engine never stalls on the road
+
+This is proved. So is that an actuator test is refused exactly when it cuts the pump or an injector
+while the car is moving or about to, and that a command which the car refuses changes nothing.
+
+### Only the instructor sets and knows the faults
+
+It's proved that only the instructor can plant or repair a fault, reopen a bay or replace a car. Two
+cars whose sensors and computers agree give the same replies to `LIVE`, `TESTS`, `CODES` and a scan
+tool. Until time passes, planting a fault doesn't change how the car refuses the next command.
+
+It's only tested that no other reply gives away the faults, the answer or the mark, and that a token
+of under 16 bytes stops the server.
+
+### Each team keeps its own car and mark
+
+It's proved that a student or a scan tool changes no other bay, and that an order changes none but
+those that it names, or else the instructor's own. A bay accepts an answer exactly if it has none,
+and marks it right exactly if it names just the faults that are planted then. Both stay until
+`REOPEN` or `RESET` erases them. `ANSWER` and `REOPEN` leave the car alone, and `RESET` gives a new one.
+
+It's only tested which bay a connection is in and is shown, that an order reaches every bay that it
+names, what `BAYS` shows, which refusal wins, and that one tool's settings affect nobody else.
+
+### The history shows what was done
+
+It's proved that each accepted command on the car, and each `ANSWER` and `REOPEN`, adds one line with
+the clock from just before. A command that the car refuses adds none, nor does a second answer, and
+`RESET` empties the history. The latest 100 lines are kept in order, with an exact count of the rest.
+A student's lines and count have no trace of `PLANT`, `REPAIR`, `ANSWER` or `REOPEN`.
+
+It's only tested that nothing else is listed, that asking changes nothing, and that commands which
+are sent at once are listed in the order in which they acted.
+
+### The server starts and stops as described
+
+The options, each bay's port, following real time and shutting down are only tested.
