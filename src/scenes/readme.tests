@@ -18,6 +18,10 @@ test "the lesson runs as it's shown, with no BAY command" with scenarios {
       == "P0171 status=confirmed passed_trips=0/3 meaning=\"mixture too lean\"\n  first_seen"
         + " time=144.9s speed=0km/h rpm=800 load=20% coolant=77.9C airflow=2.4g/s oxygen=100mV"
         + " loop=closed short_trim=+8.0% long_trim=+25.0% fan=off lamp=off actuator=none\nOK\n"
+
+    run("ann", ["ANSWER air_leak"])
+    expect bay_line(1) == "bay=1 faults=air_leak codes=P0171 answer=air_leak mark=right"
+    run("pat", ["QUIT"])
   })
 }
 
